@@ -1,0 +1,25 @@
+# Notes
+
+## Open questions
+SPEC.md is silent on these. Each says what the program does until the owner decides.
+- **What is priority?** Need for the home's adaptations, and then the waiting date. Residents and
+  applicants share one list, so an applicant who has waited longest ends a chain that a resident
+  would have continued. There are no bands for urgency.
+- **Who "needs" an adapted home?** A household that needs any of its adaptations, and none that it
+  lacks. Of two such households, the one that needs more of them goes first, so that a wheelchair
+  home isn't spent on someone who only needs no steps.
+- **May one household be the fallback for several homes?** Yes, though it can take only one.
+  Reserving it for one home could send another, adapted home past a household that needs it.
+- **Should a household pass up one home so that more are housed?** No. Each home goes by priority
+  alone, even where another pairing would fill more homes. Swaps with no vacancy aren't looked for.
+
+## Rules that always hold
+1. No home goes to two households, and no household is given two homes.
+2. No resident gives up a home without receiving one, and nobody is offered a home that someone
+   will still be living in.
+3. Every offer, first or fallback, meets the household's bedroom, access and affordability needs.
+4. An adapted home goes to an eligible household that needs it before any other.
+5. Nobody is passed over for a household of lower priority, and no home stays empty while an
+   eligible household has no offer.
+6. Turning to a fallback takes no household away from a move that would otherwise go ahead.
+7. Everyone has a bed, and nobody shares a bedroom against the trust's rules.
