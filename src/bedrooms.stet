@@ -1,0 +1,61 @@
+// Works out how many bedrooms a household needs, from the trust's rules for who can share one.
+import time { Date }
+
+pub type Name = Text where is_name(it), "must be one line of text that isn't blank"
+pub type Years = Int where it >= 0
+pub type Sex = female | male
+
+pub data Person {
+  name: Name,
+  born: Date,
+  sex: Sex? = none,  // If it isn't given, this person is the same sex as nobody.
+  partner: Name? = none,
+  needs_own_room: Bool = false,
+}
+
+// A bedroom sleeps at most two. Partners share one, and these rules say who else can.
+pub data SharingRules { any_sex_under: Years, same_sex_under: Years, age_gap_under: Years? = none }
+
+pub type Bedroom = single(Person) | shared(Person, Person)
+
+fn is_name(text: Str) -> Bool {
+  not text.is_blank() and not text.chars.any(char => char.is_unsafe_to_print())
+}
+
+// Someone born on 29 February is a year older on 1 March, in a year that has no such day.
+fn age(born: Date, on: Date) -> Int {
+  has_had_birthday = on.month > born.month or (on.month == born.month and on.day >= born.day)
+  Int(on.year) - born.year - if has_had_birthday { 0 } else { 1 }
+}
+
+pub fn SharingRules.can_share(self, a: Person, b: Person, on: Date) -> Bool {
+  if a.needs_own_room or b.needs_own_room { return false }
+  if a.partner is not none or b.partner is not none {
+    return a.partner == b.name and b.partner == a.name
+  }
+
+  (first_born, last_born) = if a.born <= b.born { (a.born, b.born) } else { (b.born, a.born) }
+  if @age_gap_under is some(limit) and age(first_born, last_born) >= limit { return false }
+
+  elder_age = age(first_born, on)
+  is_same_sex = a.sex is not none and a.sex == b.sex
+  elder_age < @any_sex_under or (is_same_sex and elder_age < @same_sex_under)
+}
+
+// Puts the people in as few bedrooms as the rules allow.
+//
+// The eldest without a bed shares with the eldest who can join them. That never costs a room: if a
+// best arrangement gave those two other roommates, the roommates could share with each other. This
+// depends on the rules in `can_share`, so a new kind of rule may need a real search.
+pub fn SharingRules.arrange(self, people: [Person], on: Date) -> List<Bedroom> {
+  var bedrooms = List<Bedroom>(), without_bed = people.sorted_by(person => person.born)
+  while not without_bed.is_empty() {
+    eldest = without_bed.remove(0)
+    bedrooms.push(match without_bed.find_where(other => @can_share(eldest, other, on)) {
+      some(roommate) => :shared(eldest, without_bed.remove(roommate))
+      none => :single(eldest)
+    })
+  }
+
+  bedrooms
+}

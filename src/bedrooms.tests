@@ -1,0 +1,93 @@
+const usual = SharingRules { any_sex_under: 10, same_sex_under: 16 }
+
+fn date(text: Str) -> Date { Date.parse(text) else panic("that's a date") }
+
+fn today() -> Date { date("2027-01-06") }
+
+// Someone whose birthday was a few days ago.
+fn aged(years: Int, sex: Sex?, name: Str = "Kim") -> Person {
+  Person { name, born: date("{2027 - years}-01-01"), sex }
+}
+
+fn rooms_for(people: [Person], rules: SharingRules = usual) -> Int {
+  rules.arrange(people, today()).size
+}
+
+test "partners share, unless one needs a room of their own" {
+  ann = Person { ..aged(40, :female, "Ann"), partner: "Bo" }
+  bo = Person { ..aged(41, :male, "Bo"), partner: "Ann" }
+  expect usual.arrange([ann, bo], today()) == [:shared(bo, ann)]
+  expect rooms_for([ann, Person { ..bo, needs_own_room: true }]) == 2
+}
+
+test "other adults don't share, with each other or with a child" {
+  expect rooms_for([aged(40, :female), aged(38, :female), aged(3, :female)]) == 3
+}
+
+test "young children share whatever their sex, and older ones only with the same sex" {
+  expect rooms_for([aged(9, :female), aged(2, :male)]) == 1
+  expect rooms_for([aged(10, :female), aged(2, :male)]) == 2
+  expect rooms_for([aged(15, :male), aged(2, :male)]) == 1
+  expect rooms_for([aged(16, :male), aged(15, :male)]) == 2
+}
+
+test "a bedroom sleeps at most two" {
+  expect rooms_for([aged(1, :male), aged(2, :male), aged(3, :male)]) == 2
+}
+
+test "children whose sex isn't given share only while any two could" {
+  expect rooms_for([aged(9, none), aged(8, none)]) == 1
+  expect rooms_for([aged(12, none), aged(11, none)]) == 2
+}
+
+test "the two youngest are split up if that saves a room" {
+  expect rooms_for([aged(4, :male), aged(5, :female), aged(13, :male), aged(14, :female)]) == 2
+}
+
+test "an age gap is measured between the birth dates" {
+  rules = SharingRules { ..usual, age_gap_under: 5 }
+  elder = Person { name: "Al", born: date("2018-06-10") }
+  expect rooms_for([elder, Person { name: "Bo", born: date("2023-06-09") }], rules) == 1
+  expect rooms_for([elder, Person { name: "Bo", born: date("2023-06-10") }], rules) == 2
+}
+
+test "an age changes on the birthday" {
+  expect age(date("2017-01-07"), today()) == 9
+  expect age(date("2017-01-06"), today()) == 10
+  expect age(date("2016-02-29"), date("2026-02-28")) == 9
+  expect age(date("2016-02-29"), date("2026-03-01")) == 10
+}
+
+// Tries every way to pair people up.
+fn fewest_rooms(people: [Person], rules: SharingRules) -> Int {
+  first = people.first() else return 0
+  var fewest = 1 + fewest_rooms(people[1..], rules)
+  for at in 1..people.size {
+    if rules.can_share(first, people[at], today()) {
+      var others = copy people[1..]
+      _ = others.remove(at - 1)
+      fewest = min(fewest, 1 + fewest_rooms(others, rules))
+    }
+  }
+
+  fewest
+}
+
+type ChildYears = Int where 0 <= it <= 18
+type DaysOld = Int where 0 <= it <= 7000
+
+test "no arrangement uses fewer bedrooms" (
+  children: [(DaysOld, Sex?); 8],
+  any_sex_under: ChildYears,
+  same_sex_under: ChildYears,
+  age_gap_under: ChildYears?,
+) {
+  rules = SharingRules { any_sex_under, same_sex_under, age_gap_under }
+  people = children.map(((days_old, sex)) => {
+    Person { name: "Kim", born: today().plus_days(-days_old) else panic("that's a date"), sex }
+  })
+
+  for size in 0..=people.size {
+    expect rooms_for(people[..size], rules) == fewest_rooms(people[..size], rules)
+  }
+}
