@@ -1,0 +1,38 @@
+// What staff supply. Each value is checked by its type, and register.stet checks that they agree.
+import time { Date }
+import ./bedrooms { Name, Person, SharingRules }
+
+pub type Money = Decimal(2) where it >= 0
+pub type BedroomCount = Int where it >= 1
+pub type SpareBedrooms = Int where it >= 0
+pub type Members = List<Person> where it.size > 0, "must have at least one person"
+
+// None of these implies another, so a home lists all that it has.
+pub type Adaptation = step_free | level_shower | wheelchair | hoist | sensory
+
+pub data Home {
+  id: Name,
+  bedrooms: BedroomCount,
+  monthly_cost: Money,
+  adaptations: Set<Adaptation> = Set(),
+  // Staff have to say so, since a home with no listed household may have one that isn't moving.
+  vacant: Bool = false,
+}
+
+// A household that wants a home. It's a resident if it already has one of the trust's.
+pub data Household {
+  id: Name,
+  members: Members,
+  waiting_since: Date,
+  max_monthly_cost: Money,
+  access_needs: Set<Adaptation> = Set(),
+  lives_in: Name? = none,
+  declined: Set<Name> = Set(),  // The homes that it has turned down.
+}
+
+pub data Records {
+  sharing: SharingRules,
+  max_spare_bedrooms: SpareBedrooms? = none,
+  homes: List<Home>,
+  households: List<Household>,
+}

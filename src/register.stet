@@ -1,0 +1,106 @@
+// The staff's records, once they've been checked and each household's needs have been worked out.
+import time { Date }
+import ./bedrooms { Bedroom, Name }
+import ./records { Home, Household, Records, SpareBedrooms }
+
+// A household on the waiting list.
+pub data Entry {
+  household: Household,
+  bedrooms: List<Bedroom>,
+  current_home: Size?,  // A position in the register's homes.
+}
+
+// Homes and entries are in the order that staff listed them, and are referred to by position.
+pub type Register {
+  pub readonly date: Date,
+  pub readonly max_spare_bedrooms: SpareBedrooms?,
+  pub readonly homes: List<Home>,
+  pub readonly entries: List<Entry>,
+}
+
+pub type Problem =
+  | repeated_home(home: Name)
+  | repeated_household(household: Name)
+  | repeated_member(household: Name, person: Name)
+  | unknown_home(household: Name, home: Name)
+  | lives_in_vacant_home(household: Name, home: Name)
+  | lives_in_taken_home(household: Name, home: Name)
+  | unmatched_partner(household: Name, person: Name)
+  | not_yet_born(household: Name, person: Name)
+  | not_yet_waiting(household: Name)
+
+pub Problem is Shown {
+  fn text(self) -> Text {
+    match self {
+      :repeated_home(home) => "home {home} is listed twice"
+      :repeated_household(household) => "household {household} is listed twice"
+      :repeated_member(household, person) => "household {household} lists {person} twice"
+      :unknown_home(household, home) =>
+        "household {household} names {home}, which isn't a listed home"
+      :lives_in_vacant_home(household, home) =>
+        "household {household} lives in {home}, which is marked vacant"
+      :lives_in_taken_home(household, home) =>
+        "household {household} lives in {home}, and so does another"
+      :unmatched_partner(household, person) =>
+        "in household {household}, {person}'s partner must be another member who names {person} too"
+      :not_yet_born(household, person) =>
+        "in household {household}, {person} is born after the date of the plan"
+      :not_yet_waiting(household) =>
+        "household {household} starts waiting after the date of the plan"
+    }
+  }
+}
+
+// Checks the records, and works out each household's needs from its members' ages on `date`.
+pub fn Register.new(records: Records, date: Date) -> Register {
+  var home_positions = Map<Name, Size>()
+  for position, home in records.homes {
+    if home_positions.has(home.id) { fail Problem.repeated_home(home.id) }
+    home_positions[home.id] = position
+  }
+
+  var entries = List<Entry>(), household_ids = Set<Name>(), occupied = Set<Size>()
+  for household in records.households {
+    if household_ids.has(household.id) { fail Problem.repeated_household(household.id) }
+    household_ids.add(household.id)
+    check_household(household, home_positions, date)
+
+    var current_home: Size? = none
+    if household.lives_in is some(id) {
+      home = home_positions.get(id) else fail Problem.unknown_home(household.id, id)
+      if records.homes[home].vacant { fail Problem.lives_in_vacant_home(household.id, id) }
+      if occupied.has(home) { fail Problem.lives_in_taken_home(household.id, id) }
+      occupied.add(home)
+      current_home = home
+    }
+
+    rooms = records.sharing.arrange(household.members, date)
+    entries.push(Entry { household, bedrooms: rooms, current_home })
+  }
+
+  Register { date, max_spare_bedrooms: records.max_spare_bedrooms, homes: records.homes, entries }
+}
+
+fn check_household(household: Household, home_positions: Map<Name, Size>, date: Date) {
+  if household.waiting_since > date { fail Problem.not_yet_waiting(household.id) }
+  for home in household.declined {
+    if not home_positions.has(home) { fail Problem.unknown_home(household.id, home) }
+  }
+
+  var partners = Map<Name, Name?>()
+  for person in household.members {
+    if partners.has(person.name) { fail Problem.repeated_member(household.id, person.name) }
+    partners[person.name] = person.partner
+
+    // A slip such as 2091 for 1991 would otherwise put an adult in a child's bedroom.
+    if person.born > date { fail Problem.not_yet_born(household.id, person.name) }
+  }
+
+  for person in household.members {
+    partner = person.partner else continue
+    is_mutual = partners.get(partner) is some(some(named)) and named == person.name
+    if partner == person.name or not is_mutual {
+      fail Problem.unmatched_partner(household.id, person.name)
+    }
+  }
+}

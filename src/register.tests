@@ -1,0 +1,65 @@
+import ./bedrooms { Person }
+import ./samples { adult, applicant, date, occupied, records_of, resident, today, vacant }
+
+fn register_of(homes: [Home], households: [Household]) -> Register {
+  Register(records_of(homes, households), today())
+}
+
+fn with_members(members: [Person]) -> Register {
+  register_of([], [Household { ..applicant("Lee"), members }])
+}
+
+test "each entry has the household's current home and the bedrooms that it needs" {
+  households = [applicant("Lee", bedrooms: 3), resident("Kay", "B")]
+  entries = register_of([vacant("A"), occupied("B")], households).entries
+  expect entries.map(entry => entry.bedrooms.size) == [3, 1]
+  expect entries[0].current_home is none and entries[1].current_home == 1
+}
+
+test "needs follow the date of the plan" {
+  girl = Person { name: "Jo", born: date("2017-01-07"), sex: :female }
+  boy = Person { name: "Al", born: date("2020-01-01"), sex: :male }
+  family = records_of([], [Household { ..applicant("Lee"), members: [adult("Di"), girl, boy] }])
+  expect Register(family, date("2027-01-06")).entries[0].bedrooms.size == 2
+  expect Register(family, date("2027-01-07")).entries[0].bedrooms.size == 3
+}
+
+test "nothing may be listed twice" {
+  expect register_of([vacant("A"), occupied("A")], []) fails :repeated_home("A")
+  expect register_of([], [applicant("Lee"), applicant("Lee")]) fails :repeated_household("Lee")
+  expect with_members([adult("Di"), adult("Di")]) fails :repeated_member("Lee", "Di")
+}
+
+test "a resident's home is listed, isn't vacant and isn't anyone else's" {
+  lee = resident("Lee", "A")
+  expect register_of([], [lee]) fails :unknown_home("Lee", "A")
+  expect register_of([vacant("A")], [lee]) fails :lives_in_vacant_home("Lee", "A")
+  expect register_of([occupied("A")], [lee, resident("Kay", "A")]) fails :lives_in_taken_home(
+    "Kay",
+    "A",
+  )
+}
+
+test "a declined home is listed, so that a misspelled one isn't offered again" {
+  lee = Household { ..applicant("Lee"), declined: Set.of(["a"]) }
+  expect register_of([vacant("A")], [lee]) fails :unknown_home("Lee", "a")
+}
+
+test "partners name each other" {
+  di = Person { ..adult("Di"), partner: "Ed" }
+  expect with_members([di, Person { ..adult("Ed"), partner: "Di" }]).entries[0].bedrooms.size == 1
+  expect with_members([di]) fails :unmatched_partner("Lee", "Di")
+  expect with_members([di, adult("Ed")]) fails :unmatched_partner("Lee", "Di")
+  expect with_members([Person { ..di, partner: "Di" }]) fails :unmatched_partner("Lee", "Di")
+}
+
+test "dates may be as late as the day of the plan, and no later" {
+  baby = Person { name: "Jo", born: today() }
+  newest = Household { ..applicant("Lee"), members: [baby], waiting_since: today() }
+  expect register_of([], [newest]).entries.size == 1
+  expect with_members([Person { ..baby, born: date("2027-01-07") }]) fails :not_yet_born(
+    "Lee",
+    "Jo",
+  )
+  expect register_of([], [applicant("Lee", since: 2028)]) fails :not_yet_waiting("Lee")
+}
