@@ -1,7 +1,7 @@
 // Short ways for tests to write records.
 import time { Date }
 import ./bedrooms { Person, SharingRules }
-import ./records { Home, Household, Money, Records }
+import ./records { Adaptation, Home, Household, Money, Records }
 
 pub fn date(text: Str) -> Date { Date.parse(text) else panic("that's a date") }
 
@@ -17,6 +17,10 @@ pub fn vacant(id: Str, bedrooms: Int = 1, cost: Money = 900) -> Home {
   Home { ..occupied(id, bedrooms, cost), vacant: true }
 }
 
+pub fn adapted(home: Home, adaptations: [Adaptation]) -> Home {
+  Home { ..home, adaptations: Set.of(adaptations) }
+}
+
 // A household of adults who each need a bedroom, which has waited since the start of that year.
 pub fn applicant(id: Str, since: Int = 2020, bedrooms: Int = 1) -> Household {
   Household {
@@ -29,6 +33,10 @@ pub fn applicant(id: Str, since: Int = 2020, bedrooms: Int = 1) -> Household {
 
 pub fn resident(id: Str, home: Str, since: Int = 2020, bedrooms: Int = 1) -> Household {
   Household { ..applicant(id, since, bedrooms), lives_in: home }
+}
+
+pub fn needing(household: Household, needs: [Adaptation]) -> Household {
+  Household { ..household, access_needs: Set.of(needs) }
 }
 
 pub fn records_of(homes: [Home], households: [Household]) -> Records {
