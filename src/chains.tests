@@ -1,0 +1,47 @@
+import ./records { Home, Household }
+import ./samples { adapted, applicant, needing, occupied, records_of, resident, today, vacant }
+
+// Describes each chain as in "A: Lee, B: nobody".
+fn moves(homes: [Home], households: [Household]) -> List<Text> {
+  plan(Register(records_of(homes, households), today())).map(chain => {
+    var steps = chain.links.map(link => "{homes[link.home].id}: {households[link.household].id}")
+    if chain.unfilled is some(home) { steps.push("{homes[home].id}: nobody") }
+    steps.join(", ")
+  })
+}
+
+test "a four-bedroom house helps three families" {
+  homes = [occupied("C", 2), occupied("B", 3), vacant("A", 4)]
+  households = [
+    applicant("Roy", 2022, bedrooms: 2),
+    resident("Kay", "C", 2021, bedrooms: 3),
+    resident("Lee", "B", 2020, bedrooms: 4),
+  ]
+  expect moves(homes, households) == ["A: Lee, B: Kay, C: Roy"]
+}
+
+test "a chain ends at an applicant, or at a home that nobody is eligible for" {
+  homes = [vacant("A"), occupied("B")]
+  expect moves(homes, [applicant("Roy", 2019), resident("Lee", "B")]) == ["A: Roy"]
+  expect moves(homes, [resident("Lee", "B")]) == ["A: Lee, B: nobody"]
+  expect moves(homes, []) == ["A: nobody"]
+}
+
+test "nobody moves without a vacancy, even if two could swap" {
+  homes = [occupied("A"), occupied("B")]
+  expect moves(homes, [resident("Lee", "A"), resident("Kay", "B")]).is_empty()
+}
+
+test "a household is offered one home, and vacancies are offered in the order listed" {
+  expect moves([vacant("B"), vacant("A")], [applicant("Lee")]) == ["B: Lee", "A: nobody"]
+}
+
+test "a vacant adapted home isn't given away while its household depends on someone's move" {
+  homes = [vacant("A"), adapted(occupied("B"), [:hoist]), adapted(vacant("C"), [:hoist])]
+  households = [
+    resident("Lee", "B", 2001),
+    applicant("Kay", 2002),
+    needing(applicant("Roy", 2026), [:hoist]),
+  ]
+  expect moves(homes, households) == ["A: Lee, B: Kay", "C: Roy"]
+}
