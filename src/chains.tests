@@ -45,3 +45,34 @@ test "a vacant adapted home isn't given away while its household depends on some
   ]
   expect moves(homes, households) == ["A: Lee, B: Kay", "C: Roy"]
 }
+
+// Lists each link's fallback, a chain at a time.
+fn fallbacks(homes: [Home], households: [Household]) -> List<Text> {
+  plan(Register(records_of(homes, households), today())).map(chain => {
+    names = chain.links.map(link => link.fallback.map(at => households[at].id) else "nobody")
+    names.join(", ")
+  })
+}
+
+test "a fallback may come from later in the chain, but never from earlier" {
+  homes = [vacant("A"), occupied("B")]
+  households = [resident("Lee", "B", 2001), applicant("Kay", 2002)]
+  expect moves(homes, households) == ["A: Lee, B: Kay"]
+  expect fallbacks(homes, households) == ["Kay, nobody"]
+}
+
+test "a fallback isn't taken from another chain, and may stand by for several homes" {
+  homes = [vacant("A"), vacant("B")]
+  households = [applicant("Lee", 2001), applicant("Kay", 2002), applicant("Roy", 2003)]
+  expect moves(homes, households) == ["A: Lee", "B: Kay"]
+  expect fallbacks(homes, households) == ["Roy", "Roy"]
+}
+
+test "an adapted home falls back to a household that needs it" {
+  households = [
+    applicant("Lee", 2001),
+    needing(applicant("Kay", 2002), [:hoist]),
+    needing(applicant("Roy", 2003), [:hoist]),
+  ]
+  expect fallbacks([adapted(vacant("A"), [:hoist])], households) == ["Roy"]
+}
