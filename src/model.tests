@@ -1,0 +1,161 @@
+// Compares the planner with a slow, plain reading of the rules, on small generated trusts.
+import ./chains { plan }
+import ./records { Adaptation, Home, Household, Money, Records }
+import ./register { Register }
+import ./samples { adapted, applicant, needing, occupied, records_of, today }
+
+// Each has few values, so that households often compete and tie.
+type Few = Int where 0 <= it <= 2
+type Access = standard | also_standard | step_free | sensory | both
+
+data HomeSketch { size: Few, cost: Few, access: Access }
+data HouseholdSketch { size: Few, limit: Few, access: Access, wait: Few, declined: Few? }
+
+data Trust {
+  vacancies: [HomeSketch; 3],
+  vacancy_count: Few,
+  residents: [(HomeSketch, HouseholdSketch); 8],
+  applicants: [HouseholdSketch; 3],
+  max_spare_bedrooms: Few?,
+}
+
+table adaptations(access: Access) -> List<Adaptation> {
+  :standard or :also_standard => []
+  :step_free                  => [:step_free]
+  :sensory                    => [:sensory]
+  :both                       => [:step_free, :sensory]
+}
+
+fn HomeSketch.home(self, number: Int) -> Home {
+  home = occupied("home {number}", @size + 1, Money.units(@cost * 100))
+  adapted(home, adaptations(@access))
+}
+
+fn HouseholdSketch.household(self, number: Int) -> Household {
+  household = applicant("household {number}", 2020 - @wait, @size + 1)
+  Household {
+    ..needing(household, adaptations(@access)),
+    max_monthly_cost: Money.units((@limit + 1) * 100 - 1),
+    declined: if @declined is some(home) { Set.of(["home {home}"]) } else { Set() },
+  }
+}
+
+fn Trust.records(self) -> Records {
+  var homes = List<Home>(), households = List<Household>()
+  for sketch in @vacancies[..@vacancy_count + 1] {
+    homes.push(Home { ..sketch.home(homes.size), vacant: true })
+  }
+
+  for (home_sketch, sketch) in @residents {
+    home = home_sketch.home(homes.size)
+    households.push(Household { ..sketch.household(households.size), lives_in: home.id })
+    homes.push(home)
+  }
+
+  for sketch in @applicants { households.push(sketch.household(households.size)) }
+  Records { ..records_of(homes, households), max_spare_bedrooms: @max_spare_bedrooms }
+}
+
+data Offer { chain: Int, home: Text, household: Text, fallback: Text? }
+
+// The sketched households are all single adults, so each member needs a bedroom.
+fn first_choice(records: Records, home_id: Str, excluded: [Text]) -> Household? {
+  home = records.homes.first_where(each_home => each_home.id == home_id) else panic("it's listed")
+  eligible = records.households.filter(household => {
+    needed = household.members.size
+    needed <= home.bedrooms <= needed + (records.max_spare_bedrooms else 99)
+      and household.max_monthly_cost >= home.monthly_cost
+      and household.access_needs.difference(home.adaptations).is_empty()
+      and not household.declined.has(home_id)
+      and not excluded.has(household.id)
+  })
+
+  queue = eligible.sorted_by(household => {
+    (-home.adaptations.intersection(household.access_needs).size, household.waiting_since)
+  })
+
+  queue.first()
+}
+
+// Empty homes wait in a queue, and each freed home joins the back of it.
+fn model_offers(records: Records) -> List<Offer> {
+  var empty = List<(Int, Text)>(), offers = List<Offer>()
+  for home in records.homes.filter(each_home => each_home.vacant) {
+    empty.push((empty.size, home.id))
+  }
+
+  while not empty.is_empty() {
+    (chain, home) = empty.remove(0)
+    household = first_choice(records, home, offers.map(offer => offer.household)) else continue
+    offers.push(Offer { chain, home, household: household.id, fallback: none })
+    if household.lives_in is some(freed) { empty.push((chain, freed)) }
+  }
+
+  for at in 0..offers.size {
+    others = offers[at + 1..].filter(offer => offer.chain != offers[at].chain)
+    excluded = offers[..at + 1].map(offer => offer.household) + others.map(offer => offer.household)
+    offers[at].fallback = first_choice(records, offers[at].home, excluded)?.id
+  }
+
+  offers.sorted_by(offer => offer.chain)
+}
+
+fn planned_offers(records: Records) -> List<Offer> {
+  var offers = List<Offer>()
+  for number, chain in plan(Register(records, today())) {
+    for link in chain.links {
+      offers.push(Offer {
+        chain: number,
+        home: records.homes[link.home].id,
+        household: records.households[link.household].id,
+        fallback: link.fallback.map(at => records.households[at].id),
+      })
+    }
+  }
+
+  offers
+}
+
+test "the plan matches the model" (trust: Trust) {
+  expect planned_offers(trust.records()) == model_offers(trust.records())
+}
+
+// Carries out the moves in order, and expects each to be into an empty home.
+fn carry_out(records: Records, moves: [Offer]) {
+  var addresses = Map.of(records.households, household => (household.id, household.lives_in))
+  for move in moves {
+    expect not addresses.any((_, address) => address == move.home)
+    addresses[move.household] = move.home
+  }
+
+  expect Set.of(moves.map(move => move.household)).size == moves.size
+}
+
+test "the moves can be carried out, and still can if any one goes to its fallback" (trust: Trust) {
+  records = trust.records()
+  offers = planned_offers(records)
+  carry_out(records, offers)
+  for at, refused in offers {
+    household = refused.fallback else continue
+    other_chains = offers[at..].filter(offer => offer.chain != refused.chain)
+    carry_out(records, offers[..at] + [Offer { ..refused, household }] + other_chains)
+  }
+}
+
+test "with one vacancy, planning again after a refusal gives the home to its fallback" (
+  trust: Trust,
+) {
+  records = Trust { ..trust, vacancy_count: 0 }.records()
+  offers = planned_offers(records)
+  for at, refused in offers {
+    var updated = copy records
+    for edit household in updated.households {
+      if household.id == refused.household { household.declined.add(refused.home) }
+    }
+
+    replanned = planned_offers(updated)
+    expect replanned[..at].map(offer => offer.household)
+      == offers[..at].map(offer => offer.household)
+    expect replanned.get(at)?.household == refused.fallback
+  }
+}
