@@ -1,4 +1,5 @@
 // What staff supply. Each value is checked by its type, and register.stet checks that they agree.
+import json { Json }
 import time { Date }
 import ./bedrooms { Name, Person, SharingRules }
 
@@ -36,3 +37,8 @@ pub data Records {
   homes: List<Home>,
   households: List<Household>,
 }
+
+Records is Json
+
+// An unknown field is refused, since skipping a misspelled "access_needs" would lose those needs.
+pub fn Records.from_json(source: [u8]) -> Records { json.decode_strict<Records>(source) }
