@@ -1,0 +1,60 @@
+// Describes needs and plans as text for staff.
+import unicode
+import ./bedrooms { Bedroom }
+import ./chains { Chain, Link }
+import ./register { Register }
+
+pub fn needs(register: Register) -> Text {
+  var rows: List<List<Text>> = [["Household", "Waiting since", "Can pay", "Access", "Bedrooms"]]
+  for entry in register.entries {
+    household = entry.household
+    access = household.access_needs.map(need => need.name).join(", ")
+    rows.push([
+      household.id,
+      "{household.waiting_since}",
+      "{household.max_monthly_cost}",
+      if access.is_empty() { "-" } else { access },
+      "{entry.bedrooms.size}: {entry.bedrooms.map(sleepers).join(", ")}",
+    ])
+  }
+
+  "Needs on {register.date}\n\n" + unicode.format_table(rows, [:left, :left, :right])
+}
+
+fn sleepers(bedroom: Bedroom) -> Text {
+  match bedroom {
+    :single(person) => person.name
+    :shared(elder, younger) => "{elder.name} + {younger.name}"
+  }
+}
+
+pub fn offers(register: Register, plan: [Chain]) -> Text {
+  var text = "Offers on {register.date}\n"
+  if plan.is_empty() { text.add("\nNo home is vacant.\n") }
+  for index, chain in plan {
+    text.add("\nChain {index + 1} houses {chain.links.size.with_noun("household", "households")}\n")
+    if not chain.links.is_empty() { text.add(link_table(register, chain.links)) }
+    if chain.unfilled is some(home) {
+      text.add(
+        "{register.homes[home].id} is left empty: no eligible household is without an offer.\n"
+      )
+    }
+  }
+
+  text
+}
+
+fn link_table(register: Register, links: [Link]) -> Text {
+  var rows: List<List<Text>> = [["Home", "Offered to", "Moving from", "Fallback"]]
+  for link in links {
+    household = register.entries[link.household].household
+    rows.push([
+      register.homes[link.home].id,
+      household.id,
+      household.lives_in else "-",
+      link.fallback.map(position => register.entries[position].household.id) else "-",
+    ])
+  }
+
+  unicode.format_table(rows, [])
+}
