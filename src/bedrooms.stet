@@ -18,6 +18,17 @@ pub data SharingRules { any_sex_under: Years, same_sex_under: Years, age_gap_und
 
 pub type Bedroom = single(Person) | shared(Person, Person)
 
+spec fn Bedroom.beds(self) -> Int {
+  if self is :single(_) { 1 } else { 2 }
+}
+
+spec fn Bedroom.sleeps(self, person: Person) -> Bool {
+  match self {
+    :single(only) => person == only
+    :shared(a, b) => person == a or person == b
+  }
+}
+
 fn is_name(text: Str) -> Bool {
   not text.is_blank() and not text.chars.any(char => char.is_unsafe_to_print())
 }
@@ -29,6 +40,14 @@ fn age(born: Date, on: Date) -> Int {
 }
 
 pub fn SharingRules.can_share(self, a: Person, b: Person, on: Date) -> Bool {
+  // Whatever the rules are, nobody who needs their own room shares one, and nobody who is past both
+  // age limits shares with anyone but their partner.
+  claim if result { not a.needs_own_room and not b.needs_own_room }
+  claim if result
+      and max(age(a.born, on), age(b.born, on)) >= max(@any_sex_under, @same_sex_under) {
+    a.partner == b.name and b.partner == a.name
+  }
+
   if a.needs_own_room or b.needs_own_room { return false }
   if a.partner is not none or b.partner is not none {
     return a.partner == b.name and b.partner == a.name
@@ -48,8 +67,21 @@ pub fn SharingRules.can_share(self, a: Person, b: Person, on: Date) -> Bool {
 // best arrangement gave those two other roommates, the roommates could share with each other. This
 // depends on the rules in `can_share`, so a new kind of rule may need a real search.
 pub fn SharingRules.arrange(self, people: [Person], on: Date) -> List<Bedroom> {
+  // Everyone has a bed, there are no other beds, and nobody shares against the rules.
+  claim every person in people { result.any(bedroom => bedroom.sleeps(person)) }
+  claim result.sum(bedroom => bedroom.beds()) == people.size
+  claim every bedroom in result {
+    if bedroom is :shared(a, b) { @can_share(a, b, on) }
+  }
+
   var bedrooms = List<Bedroom>(), without_bed = people.sorted_by(person => person.born)
   while not without_bed.is_empty() {
+    invariant every person in people {
+      without_bed.has(person) or bedrooms.any(bedroom => bedroom.sleeps(person))
+    }
+
+    invariant bedrooms.sum(bedroom => bedroom.beds()) + without_bed.size == people.size
+
     eldest = without_bed.remove(0)
     bedrooms.push(match without_bed.find_where(other => @can_share(eldest, other, on)) {
       some(roommate) => :shared(eldest, without_bed.remove(roommate))
