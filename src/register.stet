@@ -17,6 +17,25 @@ pub type Register {
   pub readonly homes: List<Home>,
   pub readonly entries: List<Entry>,
 }
+  claim every i in 0..@homes.size {
+    every j in 0..i { @homes[i].id != @homes[j].id }
+  }
+  claim every i in 0..@entries.size {
+    every j in 0..i { @entries[i].household.id != @entries[j].household.id }
+  }
+
+  // A resident's home is the one that staff named. It isn't vacant, and isn't anyone else's.
+  claim every entry in @entries { entry.is_located_in(@homes) }
+  claim every i in 0..@entries.size {
+    every j in 0..i {
+      @entries[i].current_home is none or @entries[i].current_home != @entries[j].current_home
+    }
+  }
+
+pub spec fn Entry.is_located_in(self, homes: [Home]) -> Bool {
+  home = @current_home else return @household.lives_in is none
+  home < homes.size and @household.lives_in == homes[home].id and not homes[home].vacant
+}
 
 pub type Problem =
   | repeated_home(home: Name)
@@ -53,12 +72,22 @@ pub Problem is Shown {
 
 // Checks the records, and works out each household's needs from its members' ages on `date`.
 pub fn Register.new(records: Records, date: Date) -> Register {
-  var home_positions = Map<Name, Size>()
-  for position, home in records.homes {
-    if home_positions.has(home.id) { fail Problem.repeated_home(home.id) }
-    home_positions[home.id] = position
+  // The register says what staff said, and each entry's bedrooms are for its own members.
+  claim if succeeds {
+    result.date == date
+      and result.max_spare_bedrooms == records.max_spare_bedrooms
+      and identical(result.homes, records.homes)
+      and result.entries.size == records.households.size
   }
 
+  claim if succeeds {
+    every i, entry in result.entries {
+      identical(entry.household, records.households[i])
+        and entry.bedrooms == records.sharing.arrange(entry.household.members, date)
+    }
+  }
+
+  home_positions = index_by_id(records.homes)
   var entries = List<Entry>(), household_ids = Set<Name>(), occupied = Set<Size>()
   for household in records.households {
     if household_ids.has(household.id) { fail Problem.repeated_household(household.id) }
@@ -79,6 +108,27 @@ pub fn Register.new(records: Records, date: Date) -> Register {
   }
 
   Register { date, max_spare_bedrooms: records.max_spare_bedrooms, homes: records.homes, entries }
+}
+
+fn index_by_id(homes: [Home]) -> Map<Name, Size> {
+  claim if succeeds {
+    every id, at in result { at < homes.size and homes[at].id == id }
+  }
+
+  claim if succeeds {
+    every at, home in homes { result.get(home.id) == at }
+  }
+
+  var positions = Map<Name, Size>()
+  for position, home in homes {
+    invariant every id, at in positions { at < position and homes[at].id == id }
+    invariant every at in 0..position { positions.get(homes[at].id) == at }
+
+    if positions.has(home.id) { fail Problem.repeated_home(home.id) }
+    positions[home.id] = position
+  }
+
+  positions
 }
 
 fn check_household(household: Household, home_positions: Map<Name, Size>, date: Date) {
