@@ -1,5 +1,8 @@
 // Offers each vacant home, and then each home that those moves would free.
+part proofs/chains
+
 import ./priority { next_in_line }
+import ./promises { home_at, is_ahead, is_connected, may_have, start_at_vacancies }
 import ./register { Register }
 
 // One move. `home` is a position in the register's homes, and households are positions in its
@@ -16,18 +19,48 @@ pub data Chain {
 // Where a household's offer is.
 data Place { chain: Size, link: Size }
 
-// The chains before they have fallbacks, and the place of each entry's offer, if it has one.
+// The chains so far, and the place of each entry's offer, if it has one.
 type Draft { chains: List<Chain>, places: List<Place?> }
 
 // Returns a chain for each vacant home, in the order that the homes are listed.
-pub fn plan(register: Register) -> List<Chain> { with_fallbacks(register, first_offers(register)) }
+pub fn plan(register: Register) -> List<Chain> {
+  claim start_at_vacancies(register, result)
+  claim every chain in result { is_connected(register, chain) }
+  claim promises.nothing_is_offered_twice(result)
+  claim every chain in result { promises.displaces_nobody(register, chain) }
+  claim every chain in result { promises.offers_meet_needs(register, chain) }
+  claim promises.adapted_homes_go_to_need(register, result)
+  claim promises.offers_follow_priority(register, result)
+  claim promises.no_home_is_wasted(register, result)
+  claim promises.fallbacks_are_next_in_line(register, result)
+
+  var draft = first_offers(register)
+  draft.add_fallbacks(register)
+  proof promises.need_comes_first(register)
+  draft.chains
+}
 
 // The chains grow in rounds, a link at a time. So the households with the highest priority get the
 // offers that depend on the fewest other moves.
 fn first_offers(register: Register) -> Draft {
+  claim result.is_sound(register)
+  claim every chain in result.chains { result.is_finished(register, chain) }
+
   var draft = Draft.new(register), round = 0
   while draft.chains.any(chain => chain.links.size == round) {
+    invariant draft.is_sound(register)
+    invariant every chain in draft.chains {
+      chain.links.size == round or (chain.links.size < round and draft.is_finished(register, chain))
+    }
+
+    spec count = draft.chains.size
     for chain in 0..draft.chains.size {
+      invariant draft.is_sound(register) and draft.chains.size == count
+      invariant every at, other in draft.chains {
+        spec due = if at < chain { round + 1 } else { round }
+        other.links.size == due or (other.links.size < due and draft.is_finished(register, other))
+      }
+
       if draft.chains[chain].links.size == round { draft.extend(register, chain) }
     }
 
@@ -38,8 +71,28 @@ fn first_offers(register: Register) -> Draft {
 }
 
 fn Draft.new(register: Register) -> Draft {
+  claim result.is_sound(register)
+  claim every chain in result.chains { chain.links.is_empty() }
+
   var chains = List<Chain>()
   for position, home in register.homes {
+    invariant every chain in chains {
+      chain.links.is_empty()
+        and chain.unfilled is some(at)
+        and at < position
+        and register.homes[at].vacant
+    }
+
+    invariant every c in 0..chains.size {
+      every d in 0..c { chains[c].unfilled != chains[d].unfilled }
+    }
+
+    invariant every at in 0..position {
+      if register.homes[at].vacant {
+        any chain in chains { chain.unfilled == at }
+      }
+    }
+
     if home.vacant { chains.push(Chain { links: [], unfilled: position }) }
   }
 
@@ -48,9 +101,16 @@ fn Draft.new(register: Register) -> Draft {
 
 // Offers the home at the end of a chain, if there is one and anyone can have it.
 fn Draft.extend(edit self, register: Register, chain: Size) {
+  proved require chain < @chains.size and @is_sound(register)
+  proved require every other in @chains { other.links.size <= @chains[chain].links.size + 1 }
+  claim @is_sound(register) and @chains.size == old @chains.size
+  claim every at, other in @chains { at == chain or other == (old @chains)[at] }
+  claim every at, place in old @places { place is none or @places[at] == place }
+  claim @chains[chain].links.size == (old @chains)[chain].links.size + 1
+    or (@chains[chain] == (old @chains)[chain] and @is_finished(register, @chains[chain]))
+
   home = @chains[chain].unfilled else return
-  household =
-    next_in_line(register, register.homes[home], other => @places[other] is none) else return
+  household = next_in_line(register, home, @places.map(offer => offer is none)) else return
   @places[household] = Place { chain, link: @chains[chain].links.size }
   @chains[chain].links.push(Link { home, household })
   @chains[chain].unfilled = register.entries[household].current_home
@@ -63,18 +123,23 @@ fn is_free_after(offer: Place?, refused: Place) -> Bool {
   place.chain == refused.chain and place.link > refused.link
 }
 
-fn with_fallbacks(register: Register, draft: Draft) -> List<Chain> {
-  var chains = copy draft.chains
-  for chain in 0..chains.size {
-    for link in 0..chains[chain].links.size {
-      home = register.homes[chains[chain].links[link].home]
-      chains[chain].links[link].fallback = next_in_line(
-        register,
-        home,
-        other => is_free_after(draft.places[other], Place { chain, link }),
-      )
+fn Draft.add_fallbacks(edit self, register: Register) {
+  proved require @is_sound(register)
+  claim @places == old @places and has_same_moves(@chains, old @chains)
+  claim every at, chain in @chains { @has_fallbacks(register, at, chain.links.size) }
+
+  for chain in 0..@chains.size {
+    invariant @places == old @places and has_same_moves(@chains, old @chains)
+    invariant every done in 0..chain { @has_fallbacks(register, done, @chains[done].links.size) }
+
+    for link in 0..@chains[chain].links.size {
+      invariant @places == old @places and has_same_moves(@chains, old @chains)
+      invariant every done in 0..chain { @has_fallbacks(register, done, @chains[done].links.size) }
+      invariant @has_fallbacks(register, chain, link)
+
+      is_free = @places.map(offer => is_free_after(offer, Place { chain, link }))
+      @chains[chain].links[link].fallback =
+        next_in_line(register, @chains[chain].links[link].home, is_free)
     }
   }
-
-  chains
 }

@@ -1,4 +1,5 @@
 // Who may be offered a home, and who comes first.
+import ./promises { is_ahead, may_have }
 import ./records { Home, Household }
 import ./register { Entry, Register }
 
@@ -18,16 +19,36 @@ fn outranks(a: Household, b: Household) -> Bool {
   a.waiting_since < b.waiting_since
 }
 
-// Returns the position of the eligible entry with the highest priority, among those whose position
-// passes `is_available`. A tie goes to the one that's listed first.
-pub fn next_in_line(register: Register, home: Home, is_available: pure fn(Size) -> Bool) -> Size? {
+// Returns the position of the eligible entry with the highest priority, among those that are
+// available. A tie goes to the one that's listed first.
+pub fn next_in_line(register: Register, home: Size, is_available: [Bool]) -> Size? {
+  require home < register.homes.size, is_available.size == register.entries.size
+  claim if result is some(chosen) { may_have(register, chosen, home) and is_available[chosen] }
+  claim every other in 0..register.entries.size {
+    if may_have(register, other, home) and is_available[other] {
+      result is some(chosen) and not is_ahead(register, other, chosen)
+    }
+  }
+
   var best: Size? = none
   for position, entry in register.entries {
+    invariant if best is some(chosen) {
+      chosen < position and may_have(register, chosen, home) and is_available[chosen]
+    }
+
+    invariant every other in 0..position {
+      if may_have(register, other, home) and is_available[other] {
+        best is some(chosen) and not is_ahead(register, other, chosen)
+      }
+    }
+
     if best is some(leader) and not outranks(entry.household, register.entries[leader].household) {
       continue
     }
 
-    if is_available(position) and is_eligible(register, entry, home) { best = position }
+    if is_available[position] and is_eligible(register, entry, register.homes[home]) {
+      best = position
+    }
   }
 
   best

@@ -4,7 +4,7 @@ import ./samples { applicant, needing, records_of, today, vacant, adapted }
 // Returns the household that's first in line for the home, or "nobody".
 fn chosen(home: Home, households: [Household], max_spare_bedrooms: Int? = none) -> Text {
   register = Register(Records { ..records_of([home], households), max_spare_bedrooms }, today())
-  position = next_in_line(register, home, _ => true) else return "nobody"
+  position = next_in_line(register, 0, households.map(_ => true)) else return "nobody"
   households[position].id
 }
 

@@ -1,0 +1,188 @@
+// The words that the planner's claims use. They're written apart from the code that they judge.
+// A household is a position in the register's entries, and a home is one in its homes.
+import ./chains { Chain }
+import ./register { Register }
+
+pub spec fn meets_needs(register: Register, household: Int, home: Int) -> Bool {
+  entry = register.entries.get(household) else return false
+  offered = register.homes.get(home) else return false
+  offered.bedrooms >= entry.bedrooms.size
+    and offered.monthly_cost <= entry.household.max_monthly_cost
+    and every need in entry.household.access_needs { offered.adaptations.has(need) }
+}
+
+// The household is eligible for the home.
+pub spec fn may_have(register: Register, household: Int, home: Int) -> Bool {
+  entry = register.entries.get(household) else return false
+  offered = register.homes.get(home) else return false
+  meets_needs(register, household, home)
+    and not entry.household.declined.has(offered.id)
+    and if register.max_spare_bedrooms is some(spare) {
+      offered.bedrooms <= entry.bedrooms.size + spare
+    }
+}
+
+// More access needs come first, then the earlier waiting date, and then the earlier listing.
+pub spec fn is_ahead(register: Register, household: Int, rival: Int) -> Bool {
+  a = register.entries.get(household)?.household else return false
+  b = register.entries.get(rival)?.household else return false
+  a.access_needs.size > b.access_needs.size
+    or (a.access_needs.size == b.access_needs.size
+      and (a.waiting_since < b.waiting_since
+        or (a.waiting_since == b.waiting_since and household < rival)))
+}
+
+// The home that's on offer at a link, or just past the last link.
+pub spec fn home_at(chain: Chain, link: Int) -> Size? {
+  if chain.links.get(link) is some(move) { move.home } else { chain.unfilled }
+}
+
+// Each chain starts at a different vacant home, and each vacant home starts one.
+pub spec fn start_at_vacancies(register: Register, chains: [Chain]) -> Bool {
+  (every chain in chains {
+    home_at(chain, 0) is some(home) and home < register.homes.size and register.homes[home].vacant
+  })
+    and (every c in 0..chains.size {
+      every d in 0..c { home_at(chains[c], 0) != home_at(chains[d], 0) }
+    })
+    and every at, home in register.homes {
+      if home.vacant {
+        any chain in chains { home_at(chain, 0) == at }
+      }
+    }
+}
+
+// What comes after each link is the home that its household leaves, or nothing if it leaves none.
+pub spec fn is_connected(register: Register, chain: Chain) -> Bool {
+  every at, link in chain.links {
+    link.household < register.entries.size
+      and home_at(chain, at + 1) == register.entries[link.household].current_home
+  }
+}
+
+// Whether the household has a first offer at this link of some chain, or at an earlier one.
+pub spec fn has_offer_by(chains: [Chain], household: Int, last_link: Int) -> Bool {
+  any chain in chains {
+    any at, link in chain.links { at <= last_link and link.household == household }
+  }
+}
+
+pub spec fn has_offer(chains: [Chain], household: Int) -> Bool {
+  any chain in chains {
+    any link in chain.links { link.household == household }
+  }
+}
+
+// Whether the household has a first offer that isn't one of those after this link in its chain.
+pub spec fn is_committed(chains: [Chain], household: Int, chain: Int, link: Int) -> Bool {
+  any c, other in chains {
+    any l, move in other.links { move.household == household and (c != chain or l <= link) }
+  }
+}
+
+pub spec fn needs_adaptations_of(register: Register, household: Int, home: Int) -> Bool {
+  entry = register.entries.get(household) else return false
+  offered = register.homes.get(home) else return false
+  any need in entry.household.access_needs { offered.adaptations.has(need) }
+}
+
+// This is why following priority gives an adapted home to a household that needs it.
+pub proof fn need_comes_first(register: Register) {
+  claim every home in 0..register.homes.size {
+    every a in 0..register.entries.size {
+      every b in 0..register.entries.size {
+        if needs_adaptations_of(register, a, home)
+            and may_have(register, b, home)
+            and not needs_adaptations_of(register, b, home) {
+          is_ahead(register, a, b)
+        }
+      }
+    }
+  }
+}
+
+pub spec fn nothing_is_offered_twice(chains: [Chain]) -> Bool {
+  every c, chain in chains {
+    every d, other in chains {
+      every i, a in chain.links {
+        every j, b in other.links {
+          (c == d and i == j) or (a.home != b.home and a.household != b.household)
+        }
+      }
+    }
+  }
+}
+
+// Anyone who lives in an offered home moves to another at the link before.
+pub spec fn displaces_nobody(register: Register, chain: Chain) -> Bool {
+  every at, link in chain.links {
+    every household, entry in register.entries {
+      if entry.current_home == link.home { at > 0 and chain.links[at - 1].household == household }
+    }
+  }
+}
+
+pub spec fn offers_meet_needs(register: Register, chain: Chain) -> Bool {
+  every link in chain.links {
+    may_have(register, link.household, link.home)
+      and if link.fallback is some(fallback) { may_have(register, fallback, link.home) }
+  }
+}
+
+// An eligible household that needs a home's adaptations is only passed over for one that doesn't if
+// it has been offered another home.
+pub spec fn adapted_homes_go_to_need(register: Register, chains: [Chain]) -> Bool {
+  every c, chain in chains {
+    every at, link in chain.links {
+      every household in 0..register.entries.size {
+        if may_have(register, household, link.home)
+            and needs_adaptations_of(register, household, link.home) {
+          (needs_adaptations_of(register, link.household, link.home)
+              or has_offer_by(chains, household, at))
+            and (is_committed(chains, household, c, at)
+              or (link.fallback is some(fallback)
+                and needs_adaptations_of(register, fallback, link.home)))
+        }
+      }
+    }
+  }
+}
+
+// Whoever is passed over has an offer that depends on no more moves than this one does.
+pub spec fn offers_follow_priority(register: Register, chains: [Chain]) -> Bool {
+  every chain in chains {
+    every at, link in chain.links {
+      every household in 0..register.entries.size {
+        if may_have(register, household, link.home)
+            and is_ahead(register, household, link.household) {
+          has_offer_by(chains, household, at)
+        }
+      }
+    }
+  }
+}
+
+pub spec fn no_home_is_wasted(register: Register, chains: [Chain]) -> Bool {
+  every chain in chains {
+    every household in 0..register.entries.size {
+      if chain.unfilled is some(home) and may_have(register, household, home) {
+        has_offer(chains, household)
+      }
+    }
+  }
+}
+
+// A fallback is the first in line of the eligible households that a refusal would leave free.
+pub spec fn fallbacks_are_next_in_line(register: Register, chains: [Chain]) -> Bool {
+  every c, chain in chains {
+    every at, link in chain.links {
+      (if link.fallback is some(fallback) { not is_committed(chains, fallback, c, at) })
+        and every household in 0..register.entries.size {
+          if may_have(register, household, link.home)
+              and not is_committed(chains, household, c, at) {
+            link.fallback is some(fallback) and not is_ahead(register, household, fallback)
+          }
+        }
+    }
+  }
+}

@@ -1,0 +1,79 @@
+// What holds of a draft while it's being built. These only serve the proof of `plan`.
+part of chains
+
+spec fn Draft.is_sound(self, register: Register) -> Bool {
+  @places.size == register.entries.size
+    and @places_match()
+    and start_at_vacancies(register, @chains)
+    and (every chain in @chains { is_connected(register, chain) })
+    and @follows_priority(register)
+}
+
+// `places` says exactly where each household is in `chains`.
+spec fn Draft.places_match(self) -> Bool {
+  (every c, chain in @chains {
+    every l, link in chain.links {
+      link.household < @places.size
+        and @places[link.household] is some(place)
+        and place.chain == c
+        and place.link == l
+    }
+  })
+    and every household, offer in @places {
+      if offer is some(place) {
+        place.chain < @chains.size
+          and place.link < @chains[place.chain].links.size
+          and @chains[place.chain].links[place.link].household == household
+      }
+    }
+}
+
+spec fn Draft.follows_priority(self, register: Register) -> Bool {
+  every chain in @chains {
+    every at, link in chain.links {
+      may_have(register, link.household, link.home) and every other, offer in @places {
+        if may_have(register, other, link.home) and is_ahead(register, other, link.household) {
+          offer is some(place) and place.link <= at
+        }
+      }
+    }
+  }
+}
+
+// Nobody is left who could take the home at the end of the chain.
+spec fn Draft.is_finished(self, register: Register, chain: Chain) -> Bool {
+  home = chain.unfilled else return true
+  every household, offer in @places {
+    if may_have(register, household, home) { offer is not none }
+  }
+}
+
+// The first `count` links of the chain have their fallbacks.
+spec fn Draft.has_fallbacks(self, register: Register, chain: Size, count: Int) -> Bool {
+  chain < @chains.size and every at, link in @chains[chain].links {
+    if at < count { @has_fallback(register, link, Place { chain, link: at }) }
+  }
+}
+
+spec fn Draft.has_fallback(self, register: Register, link: Link, place: Place) -> Bool {
+  (if link.fallback is some(fallback) {
+    may_have(register, fallback, link.home)
+      and fallback < @places.size
+      and is_free_after(@places[fallback], place)
+  })
+    and every other, offer in @places {
+      if may_have(register, other, link.home) and is_free_after(offer, place) {
+        link.fallback is some(fallback) and not is_ahead(register, other, fallback)
+      }
+    }
+}
+
+spec fn has_same_moves(a: [Chain], b: [Chain]) -> Bool {
+  a.size == b.size and every c, chain in a {
+    chain.unfilled == b[c].unfilled
+      and chain.links.size == b[c].links.size
+      and every l, link in chain.links {
+        link.home == b[c].links[l].home and link.household == b[c].links[l].household
+      }
+  }
+}
