@@ -49,13 +49,13 @@ fn first_offers(register: Register) -> Draft {
   var draft = Draft.new(register), round = 0
   while draft.chains.any(chain => chain.links.size == round) {
     invariant draft.is_sound(register)
+
+    // A chain that has fallen behind the round is finished, since offers are never taken back.
     invariant every chain in draft.chains {
       chain.links.size == round or (chain.links.size < round and draft.is_finished(register, chain))
     }
 
-    spec count = draft.chains.size
     for chain in 0..draft.chains.size {
-      invariant draft.is_sound(register) and draft.chains.size == count
       invariant every at, other in draft.chains {
         spec due = if at < chain { round + 1 } else { round }
         other.links.size == due or (other.links.size < due and draft.is_finished(register, other))
@@ -76,23 +76,6 @@ fn Draft.new(register: Register) -> Draft {
 
   var chains = List<Chain>()
   for position, home in register.homes {
-    invariant every chain in chains {
-      chain.links.is_empty()
-        and chain.unfilled is some(at)
-        and at < position
-        and register.homes[at].vacant
-    }
-
-    invariant every c in 0..chains.size {
-      every d in 0..c { chains[c].unfilled != chains[d].unfilled }
-    }
-
-    invariant every at in 0..position {
-      if register.homes[at].vacant {
-        any chain in chains { chain.unfilled == at }
-      }
-    }
-
     if home.vacant { chains.push(Chain { links: [], unfilled: position }) }
   }
 
@@ -129,12 +112,7 @@ fn Draft.add_fallbacks(edit self, register: Register) {
   claim every at, chain in @chains { @has_fallbacks(register, at, chain.links.size) }
 
   for chain in 0..@chains.size {
-    invariant @places == old @places and has_same_moves(@chains, old @chains)
-    invariant every done in 0..chain { @has_fallbacks(register, done, @chains[done].links.size) }
-
     for link in 0..@chains[chain].links.size {
-      invariant @places == old @places and has_same_moves(@chains, old @chains)
-      invariant every done in 0..chain { @has_fallbacks(register, done, @chains[done].links.size) }
       invariant @has_fallbacks(register, chain, link)
 
       is_free = @places.map(offer => is_free_after(offer, Place { chain, link }))

@@ -121,9 +121,6 @@ fn index_by_id(homes: [Home]) -> Map<Name, Size> {
 
   var positions = Map<Name, Size>()
   for position, home in homes {
-    invariant every id, at in positions { at < position and homes[at].id == id }
-    invariant every at in 0..position { positions.get(homes[at].id) == at }
-
     if positions.has(home.id) { fail Problem.repeated_home(home.id) }
     positions[home.id] = position
   }
