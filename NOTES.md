@@ -23,3 +23,16 @@ SPEC.md is silent on these. Each says what the program does until the owner deci
    eligible household has no offer.
 6. Turning to a fallback takes no household away from a move that would otherwise go ahead.
 7. Everyone has a bed, and nobody shares a bedroom against the trust's rules.
+
+## Other rules
+- One mistake in the records refuses them all, and only the first is reported. An unknown field is a
+  mistake, and so is a `lives_in` or `declined` home that isn't listed.
+- Ids and names are compared exactly, case included. Members of a household need different names.
+- A home can't be vacant and lived in, or be lived in by two listed households.
+- A birth or waiting date after the plan's date is refused as a slip. To count an expected baby,
+  give it the plan's date.
+- Someone born on 29 February is a year older on 1 March, in a year that has no such day.
+- A member whose sex isn't given shares only under `any_sex_under`, or with a partner. Someone with
+  a partner shares with nobody else.
+- Money has at most two decimal places. A home has at least one bedroom, so a studio counts as one.
+- A listed resident is taken to want any home that it's eligible for, even one like its own.
