@@ -1,5 +1,6 @@
 // Works out how many bedrooms a household needs, from the trust's rules for who can share one.
 import time { Date }
+import ./sharing_promises { are_both_under, are_partners, is_under, may_share }
 
 pub type Name = Text where is_name(it), "must be one line of text that isn't blank"
 pub type Years = Int where it >= 0
@@ -35,17 +36,22 @@ fn is_name(text: Str) -> Bool {
 
 // Someone born on 29 February is a year older on 1 March, in a year that has no such day.
 fn age(born: Date, on: Date) -> Int {
+  claim is_under(result + 1, born, on) and not is_under(result, born, on)
+
   has_had_birthday = on.month > born.month or (on.month == born.month and on.day >= born.day)
   Int(on.year) - born.year - if has_had_birthday { 0 } else { 1 }
 }
 
 pub fn SharingRules.can_share(self, a: Person, b: Person, on: Date) -> Bool {
-  // Whatever the rules are, nobody who needs their own room shares one, and nobody who is past both
-  // age limits shares with anyone but their partner.
+  claim result == may_share(self, a, b, on)
+
+  // Whatever the rules are, nobody who needs their own room shares one. Nobody who has a partner,
+  // or is past both age limits, shares with anyone but a partner.
   claim if result { not a.needs_own_room and not b.needs_own_room }
-  claim if result
-      and max(age(a.born, on), age(b.born, on)) >= max(@any_sex_under, @same_sex_under) {
-    a.partner == b.name and b.partner == a.name
+  claim if result and not are_partners(a, b) {
+    a.partner is none
+      and b.partner is none
+      and are_both_under(max(@any_sex_under, @same_sex_under), a, b, on)
   }
 
   if a.needs_own_room or b.needs_own_room { return false }
@@ -71,7 +77,7 @@ pub fn SharingRules.arrange(self, people: [Person], on: Date) -> List<Bedroom> {
   claim every person in people { result.any(bedroom => bedroom.sleeps(person)) }
   claim result.sum(bedroom => bedroom.beds()) == people.size
   claim every bedroom in result {
-    if bedroom is :shared(a, b) { @can_share(a, b, on) }
+    if bedroom is :shared(a, b) { may_share(self, a, b, on) }
   }
 
   var bedrooms = List<Bedroom>(), without_bed = people.sorted_by(person => person.born)

@@ -20,6 +20,25 @@ test "partners share, unless one needs a room of their own" {
   expect rooms_for([ann, Person { ..bo, needs_own_room: true }]) == 2
 }
 
+test "someone with a partner shares with nobody else, even if they're young enough to" {
+  rules = SharingRules { ..usual, same_sex_under: 21 }
+  ann = Person { ..aged(19, :female, "Ann"), partner: "Bo" }
+  bo = Person { ..aged(18, :male, "Bo"), partner: "Ann" }
+  sister = aged(each(20, 17), :female, "Cy")
+  brother = aged(each(20, 16), :male, "Dan")
+
+  // Ann with her sister and Bo with his brother would take only two rooms.
+  expect rooms_for([ann, bo, sister, brother], rules) == 3
+  expect rules.arrange([ann, bo, sister, brother], today()).has(:shared(ann, bo))
+  expect rooms_for([ann, Person { ..bo, needs_own_room: true }, sister], rules) == 3
+}
+
+test "partners share across any age gap" {
+  ann = Person { ..aged(40, :female, "Ann"), partner: "Bo" }
+  bo = Person { ..aged(55, :male, "Bo"), partner: "Ann" }
+  expect rooms_for([ann, bo], SharingRules { ..usual, age_gap_under: 5 }) == 1
+}
+
 test "other adults don't share, with each other or with a child" {
   expect rooms_for([aged(40, :female), aged(38, :female), aged(3, :female)]) == 3
 }
@@ -49,6 +68,20 @@ test "an age gap is measured between the birth dates" {
   elder = Person { name: "Al", born: date("2018-06-10") }
   expect rooms_for([elder, Person { name: "Bo", born: date("2023-06-09") }], rules) == 1
   expect rooms_for([elder, Person { name: "Bo", born: date("2023-06-10") }], rules) == 2
+}
+
+test "an age gap also keeps apart children of the same sex" {
+  rules = SharingRules { ..usual, age_gap_under: 5 }
+  sex = each(Sex.all)
+  elder = each(9, 15)  // One is under both age limits, and the other only under the second.
+  expect rooms_for([aged(elder, sex), aged(elder - 4, sex)], rules) == 1
+  expect rooms_for([aged(elder, sex), aged(elder - 5, sex)], rules) == 2
+}
+
+test "twins share under any age gap but zero" {
+  twins = [aged(3, :female), aged(3, :male)]
+  expect rooms_for(twins, SharingRules { ..usual, age_gap_under: 1 }) == 1
+  expect rooms_for(twins, SharingRules { ..usual, age_gap_under: 0 }) == 2
 }
 
 test "an age changes on the birthday" {

@@ -1,0 +1,43 @@
+// The words that the claims about bedrooms use. They're written from the rules in README.md and
+// NOTES.md, and call none of the code that they judge.
+import time { Date }
+import ./bedrooms { Person, SharingRules }
+
+// Writes 6 January 2027 as 20270106, so that the same day a year later is 10,000 more.
+pub spec fn digits(date: Date) -> Int { date.year * 10_000 + date.month * 100 + date.day }
+
+// Whether `on` comes before the birthday on which someone turns `years`.
+pub spec fn is_under(years: Int, born: Date, on: Date) -> Bool {
+  digits(on) < digits(born) + years * 10_000
+}
+
+pub spec fn are_both_under(years: Int, a: Person, b: Person, on: Date) -> Bool {
+  is_under(years, a.born, on) and is_under(years, b.born, on)
+}
+
+pub spec fn are_born_within(years: Int, a: Person, b: Person) -> Bool {
+  is_under(years, a.born, b.born) and is_under(years, b.born, a.born)
+}
+
+pub spec fn are_partners(a: Person, b: Person) -> Bool {
+  a.partner == b.name and b.partner == a.name
+}
+
+pub spec fn are_same_sex(a: Person, b: Person) -> Bool {
+  (a.sex == :female and b.sex == :female) or (a.sex == :male and b.sex == :male)
+}
+
+pub spec fn may_share(rules: SharingRules, a: Person, b: Person, on: Date) -> Bool {
+  are_single = a.partner is none and b.partner is none
+  are_young_enough = are_both_under(rules.any_sex_under, a, b, on)
+    or (are_same_sex(a, b) and are_both_under(rules.same_sex_under, a, b, on))
+  are_close_in_age = if rules.age_gap_under is some(years) {
+    are_born_within(years, a, b)
+  } else {
+    true
+  }
+
+  not a.needs_own_room
+    and not b.needs_own_room
+    and (are_partners(a, b) or (are_single and are_young_enough and are_close_in_age))
+}
