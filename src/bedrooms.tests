@@ -1,8 +1,7 @@
+import ./samples { date, today }
+import ./sharing_model { PersonSketch, RulesSketch, family, fewest_rooms, years_between }
+
 const usual = SharingRules { any_sex_under: 10, same_sex_under: 16 }
-
-fn date(text: Str) -> Date { Date.parse(text) else panic("that's a date") }
-
-fn today() -> Date { date("2027-01-06") }
 
 // Someone whose birthday was a few days ago.
 fn aged(years: Int, sex: Sex?, name: Str = "Kim") -> Person {
@@ -91,19 +90,13 @@ test "an age changes on the birthday" {
   expect age(date("2016-02-29"), date("2026-03-01")) == 10
 }
 
-// Tries every way to pair people up.
-fn fewest_rooms(people: [Person], rules: SharingRules) -> Int {
-  first = people.first() else return 0
-  var fewest = 1 + fewest_rooms(people[1..], rules)
-  for at in 1..people.size {
-    if rules.can_share(first, people[at], today()) {
-      var others = copy people[1..]
-      _ = others.remove(at - 1)
-      fewest = min(fewest, 1 + fewest_rooms(others, rules))
-    }
-  }
+type DayOfLeapCycle = Int where 0 <= it <= 1461
 
-  fewest
+test "an age is the whole years that the calendar counts" (offset: DayOfLeapCycle) {
+  born = date("2015-03-01").plus_days(offset) else panic("that's a date")
+  for on in date("2027-01-01").through(date("2028-12-31")) {
+    expect age(born, on) == years_between(born, on)
+  }
 }
 
 type ChildYears = Int where 0 <= it <= 18
@@ -121,6 +114,17 @@ test "no arrangement uses fewer bedrooms" (
   })
 
   for size in 0..=people.size {
-    expect rooms_for(people[..size], rules) == fewest_rooms(people[..size], rules)
+    expect rooms_for(people[..size], rules) == fewest_rooms(rules, people[..size])
+  }
+}
+
+test "a family with couples, adults and own rooms gets the fewest bedrooms" (
+  sketches: [PersonSketch; 7],
+  rules_sketch: RulesSketch,
+) {
+  rules = rules_sketch.rules()
+  for size in 1..=sketches.size {
+    people = family(sketches[..size])
+    expect rooms_for(people, rules) == fewest_rooms(rules, people)
   }
 }
