@@ -2,21 +2,33 @@
 import ./chains { plan }
 import ./records { Adaptation, Home, Household, Money, Records }
 import ./register { Register }
-import ./samples { adapted, applicant, needing, occupied, records_of, today }
+import ./samples { adapted, applicant, needing, occupied, today }
+import ./sharing_model { PersonSketch, RulesSketch, family, fewest_rooms }
 
 // Each has few values, so that households often compete and tie.
 type Few = Int where 0 <= it <= 2
+type FamilySize = Int where 1 <= it <= 5
 type Access = standard | also_standard | step_free | sensory | both
 
 data HomeSketch { size: Few, cost: Few, access: Access }
-data HouseholdSketch { size: Few, limit: Few, access: Access, wait: Few, declined: Few? }
+
+data HouseholdSketch {
+  people: [PersonSketch; 5],
+  size: FamilySize,
+  limit: Few,
+  access: Access,
+  wait: Few,
+  declined: Few?,
+}
 
 data Trust {
   vacancies: [HomeSketch; 3],
   vacancy_count: Few,
   residents: [(HomeSketch, HouseholdSketch); 8],
   applicants: [HouseholdSketch; 3],
+  sharing: RulesSketch,
   max_spare_bedrooms: Few?,
+  is_listed_backward: Bool,
 }
 
 table adaptations(access: Access) -> List<Adaptation> {
@@ -32,9 +44,10 @@ fn HomeSketch.home(self, number: Int) -> Home {
 }
 
 fn HouseholdSketch.household(self, number: Int) -> Household {
-  household = applicant("household {number}", 2020 - @wait, @size + 1)
+  household = applicant("household {number}", 2020 - @wait)
   Household {
     ..needing(household, adaptations(@access)),
+    members: family(@people[..@size]),
     max_monthly_cost: Money.units((@limit + 1) * 100 - 1),
     declined: if @declined is some(home) { Set.of(["home {home}"]) } else { Set() },
   }
@@ -53,16 +66,20 @@ fn Trust.records(self) -> Records {
   }
 
   for sketch in @applicants { households.push(sketch.household(households.size)) }
-  Records { ..records_of(homes, households), max_spare_bedrooms: @max_spare_bedrooms }
+  if @is_listed_backward {
+    homes.reverse()
+    households.reverse()
+  }
+
+  Records { sharing: @sharing.rules(), max_spare_bedrooms: @max_spare_bedrooms, homes, households }
 }
 
 data Offer { chain: Int, home: Text, household: Text, fallback: Text? }
 
-// The sketched households are all single adults, so each member needs a bedroom.
 fn first_choice(records: Records, home_id: Str, excluded: [Text]) -> Household? {
   home = records.homes.first_where(each_home => each_home.id == home_id) else panic("it's listed")
   eligible = records.households.filter(household => {
-    needed = household.members.size
+    needed = fewest_rooms(records.sharing, household.members)
     needed <= home.bedrooms <= needed + (records.max_spare_bedrooms else 99)
       and household.max_monthly_cost >= home.monthly_cost
       and household.access_needs.difference(home.adaptations).is_empty()
