@@ -1,6 +1,11 @@
 // Works out how many bedrooms a household needs, from the trust's rules for who can share one.
+part proofs/bedrooms
+
 import time { Date }
-import ./sharing_promises { are_both_under, are_partners, is_under, may_share }
+import ./sharing_promises {
+  are_both_under, are_partners, beds_for, beds_in, digits, is_arrangement, is_best_arrangement,
+  is_under, may_share,
+}
 
 pub type Name = Text where is_name(it), "must be one line of text that isn't blank"
 pub type Years = Int where it >= 0
@@ -71,7 +76,8 @@ pub fn SharingRules.can_share(self, a: Person, b: Person, on: Date) -> Bool {
 //
 // The eldest without a bed shares with the eldest who can join them. That never costs a room: if a
 // best arrangement gave those two other roommates, the roommates could share with each other. This
-// depends on the rules in `can_share`, so a new kind of rule may need a real search.
+// depends on the rules in `can_share`, so a new kind of rule may need a real search. The
+// proof of `roommates_can_swap` fails if it does.
 pub fn SharingRules.arrange(self, people: [Person], on: Date) -> List<Bedroom> {
   // Everyone has a bed, there are no other beds, and nobody shares against the rules.
   claim every person in people { result.any(bedroom => bedroom.sleeps(person)) }
@@ -80,8 +86,25 @@ pub fn SharingRules.arrange(self, people: [Person], on: Date) -> List<Bedroom> {
     if bedroom is :shared(a, b) { may_share(self, a, b, on) }
   }
 
+  // No other arrangement has fewer rooms, so a household isn't refused a home that it would fit.
+  claim is_best_arrangement(self, result, people, on)
+
   var bedrooms = List<Bedroom>(), without_bed = people.sorted_by(person => person.born)
+  spec by_age = without_bed
+  prove is_eldest_first(by_age)
+  prove every person: Person { by_age.count_of(person) == people.count_of(person) }
+  prove every other: List<Bedroom> {
+    if is_arrangement(self, other, people, on) { greedy_count(self, by_age, on) <= other.size }
+  } by {
+    greedy_is_fewest(self, other, by_age, on)
+  }
+
   while not without_bed.is_empty() {
+    invariant bedrooms.size + greedy_count(self, without_bed, on) == greedy_count(self, by_age, on)
+    invariant every person: Person {
+      beds_for(bedrooms, person) + without_bed.count_of(person) == people.count_of(person)
+    }
+
     invariant every person in people {
       without_bed.has(person) or bedrooms.any(bedroom => bedroom.sleeps(person))
     }

@@ -2,6 +2,7 @@
 import time { Date }
 import ./bedrooms { Bedroom, Name }
 import ./records { Home, Household, Records, SpareBedrooms }
+import ./sharing_promises { is_best_arrangement }
 
 // A household on the waiting list.
 pub data Entry {
@@ -84,6 +85,13 @@ pub fn Register.new(records: Records, date: Date) -> Register {
     every i, entry in result.entries {
       identical(entry.household, records.households[i])
         and entry.bedrooms == records.sharing.arrange(entry.household.members, date)
+    }
+  }
+
+  // Each household's need is the fewest bedrooms that the trust's rules allow on that date.
+  claim if succeeds {
+    every entry in result.entries {
+      is_best_arrangement(records.sharing, entry.bedrooms, entry.household.members, date)
     }
   }
 

@@ -1,7 +1,7 @@
 // The words that the claims about bedrooms use. They're written from the rules in README.md and
 // NOTES.md, and call none of the code that they judge.
 import time { Date }
-import ./bedrooms { Person, SharingRules }
+import ./bedrooms { Bedroom, Person, SharingRules }
 
 // Writes 6 January 2027 as 20270106, so that the same day a year later is 10,000 more.
 pub spec fn digits(date: Date) -> Int { date.year * 10_000 + date.month * 100 + date.day }
@@ -40,4 +40,40 @@ pub spec fn may_share(rules: SharingRules, a: Person, b: Person, on: Date) -> Bo
   not a.needs_own_room
     and not b.needs_own_room
     and (are_partners(a, b) or (are_single and are_young_enough and are_close_in_age))
+}
+
+pub spec fn beds_in(room: Bedroom, person: Person) -> Int {
+  match room {
+    :single(only) => Int(only == person)
+    :shared(a, b) => Int(a == person) + Int(b == person)
+  }
+}
+
+pub spec fn beds_for(rooms: [Bedroom], person: Person) -> Int {
+  rooms.sum(room => beds_in(room, person))
+}
+
+// Each of the people has one bed, nobody else has any, and nobody shares against the rules.
+pub spec fn is_arrangement(
+  rules: SharingRules,
+  rooms: [Bedroom],
+  people: [Person],
+  on: Date,
+) -> Bool {
+  (every person: Person { beds_for(rooms, person) == people.count_of(person) })
+    and every room in rooms {
+      if room is :shared(a, b) { may_share(rules, a, b, on) }
+    }
+}
+
+// The rooms are an arrangement, and no other has fewer.
+pub spec fn is_best_arrangement(
+  rules: SharingRules,
+  rooms: [Bedroom],
+  people: [Person],
+  on: Date,
+) -> Bool {
+  is_arrangement(rules, rooms, people, on) and every other: List<Bedroom> {
+    if is_arrangement(rules, other, people, on) { rooms.size <= other.size }
+  }
 }
