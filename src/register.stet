@@ -2,7 +2,10 @@
 import time { Date }
 import ./bedrooms { Bedroom, Name }
 import ./records { Home, Household, Records, SpareBedrooms }
-import ./sharing_promises { is_best_arrangement }
+import ./records_promises {
+  are_a_family, are_consistent, are_separate, have_distinct_ids, is_listed, is_well_formed,
+}
+import ./sharing_promises { are_partners, is_best_arrangement }
 
 // A household on the waiting list.
 pub data Entry {
@@ -73,6 +76,9 @@ pub Problem is Shown {
 
 // Checks the records, and works out each household's needs from its members' ages on `date`.
 pub fn Register.new(records: Records, date: Date) -> Register {
+  // Records with a mistake are refused, and no others are.
+  claim succeeds == are_consistent(records, date)
+
   // The register says what staff said, and each entry's bedrooms are for its own members.
   claim if succeeds {
     result.date == date
@@ -97,7 +103,27 @@ pub fn Register.new(records: Records, date: Date) -> Register {
 
   home_positions = index_by_id(records.homes)
   var entries = List<Entry>(), household_ids = Set<Name>(), occupied = Set<Size>()
-  for household in records.households {
+  for position, household in records.households {
+    invariant entries.size == position
+    invariant every i, entry in entries { identical(entry.household, records.households[i]) }
+    invariant every entry in entries {
+      household_ids.has(entry.household.id)
+        and entry.is_located_in(records.homes)
+        and if entry.current_home is some(home) { occupied.has(home) }
+    }
+
+    invariant every i in 0..position {
+      every j in 0..i { are_separate(records.households[i], records.households[j]) }
+    }
+
+    invariant every id in household_ids {
+      any entry in entries { entry.household.id == id }
+    }
+
+    invariant every home in occupied {
+      any entry in entries { entry.current_home == home }
+    }
+
     if household_ids.has(household.id) { fail Problem.repeated_household(household.id) }
     household_ids.add(household.id)
     check_household(household, home_positions, date)
@@ -119,6 +145,7 @@ pub fn Register.new(records: Records, date: Date) -> Register {
 }
 
 fn index_by_id(homes: [Home]) -> Map<Name, Size> {
+  claim succeeds == have_distinct_ids(homes)
   claim if succeeds {
     every id, at in result { at < homes.size and homes[at].id == id }
   }
@@ -129,6 +156,9 @@ fn index_by_id(homes: [Home]) -> Map<Name, Size> {
 
   var positions = Map<Name, Size>()
   for position, home in homes {
+    invariant every id, at in positions { at < position and homes[at].id == id }
+    invariant every at in 0..position { positions.get(homes[at].id) == at }
+
     if positions.has(home.id) { fail Problem.repeated_home(home.id) }
     positions[home.id] = position
   }
@@ -137,13 +167,29 @@ fn index_by_id(homes: [Home]) -> Map<Name, Size> {
 }
 
 fn check_household(household: Household, home_positions: Map<Name, Size>, date: Date) {
+  claim succeeds
+    == (household.waiting_since <= date
+      and (every id in household.declined { home_positions.has(id) })
+      and are_a_family(household.members, date))
+
   if household.waiting_since > date { fail Problem.not_yet_waiting(household.id) }
   for home in household.declined {
     if not home_positions.has(home) { fail Problem.unknown_home(household.id, home) }
   }
 
   var partners = Map<Name, Name?>()
-  for person in household.members {
+  for position, person in household.members {
+    invariant every name, _ in partners {
+      any i in 0..position { household.members[i].name == name }
+    }
+
+    invariant every i in 0..position {
+      spec member = household.members[i]
+      member.born <= date
+        and partners.get(member.name) == some(member.partner)
+        and every j in 0..i { household.members[j].name != member.name }
+    }
+
     if partners.has(person.name) { fail Problem.repeated_member(household.id, person.name) }
     partners[person.name] = person.partner
 
@@ -151,7 +197,13 @@ fn check_household(household: Household, home_positions: Map<Name, Size>, date: 
     if person.born > date { fail Problem.not_yet_born(household.id, person.name) }
   }
 
-  for person in household.members {
+  for position, person in household.members {
+    invariant every i in 0..position {
+      if household.members[i].partner is not none {
+        any j, other in household.members { j != i and are_partners(household.members[i], other) }
+      }
+    }
+
     partner = person.partner else continue
     is_mutual = partners.get(partner) is some(some(named)) and named == person.name
     if partner == person.name or not is_mutual {

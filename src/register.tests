@@ -63,3 +63,34 @@ test "dates may be as late as the day of the plan, and no later" {
   )
   expect register_of([], [applicant("Lee", since: 2028)]) fails :not_yet_waiting("Lee")
 }
+
+test "a partner can't be shared, or be in another household" {
+  di = Person { ..adult("Di"), partner: "Ed" }
+  ed = Person { ..adult("Ed"), partner: "Di" }
+  flo = Person { ..adult("Flo"), partner: "Ed" }
+  expect with_members([di, ed, flo]) fails :unmatched_partner("Lee", "Flo")
+
+  lee = Household { ..applicant("Lee"), members: [di] }
+  kay = Household { ..applicant("Kay"), members: [ed] }
+  expect register_of([], [lee, kay]) fails :unmatched_partner("Lee", "Di")
+}
+
+test "ids and names that differ only in case are different" {
+  register = register_of([vacant("A"), vacant("a")], [applicant("Lee"), applicant("lee")])
+  expect register.homes.size == 2 and register.entries.size == 2
+  expect with_members([adult("Di"), adult("di")]).entries[0].bedrooms.size == 2
+}
+
+fn message(problem: Problem) -> Text { problem.text() }
+
+test message {
+  :repeated_home("A")               => "home A is listed twice"
+  :repeated_household("Lee")        => "household Lee is listed twice"
+  :repeated_member("Lee", "Di")     => "household Lee lists Di twice"
+  :unknown_home("Lee", "A")         => "household Lee names A, which isn't a listed home"
+  :lives_in_vacant_home("Lee", "A") => "household Lee lives in A, which is marked vacant"
+  :lives_in_taken_home("Lee", "A")  => "household Lee lives in A, and so does another"
+  :unmatched_partner("Lee", "Di")   => "in household Lee, Di's partner must be another member who names Di too"
+  :not_yet_born("Lee", "Jo")        => "in household Lee, Jo is born after the date of the plan"
+  :not_yet_waiting("Lee")           => "household Lee starts waiting after the date of the plan"
+}

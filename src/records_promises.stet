@@ -1,0 +1,46 @@
+// What it means for the staff's records to have no mistake, for the claims of register.stet.
+import time { Date }
+import ./bedrooms { Name, Person }
+import ./records { Home, Household, Records }
+import ./sharing_promises { are_partners }
+
+pub spec fn are_consistent(records: Records, date: Date) -> Bool {
+  have_distinct_ids(records.homes) and every i, household in records.households {
+    is_well_formed(household, records.homes, date)
+      and (if household.lives_in is some(id) {
+        any home in records.homes { home.id == id and not home.vacant }
+      })
+      and every j in 0..i { are_separate(household, records.households[j]) }
+  }
+}
+
+pub spec fn have_distinct_ids(homes: [Home]) -> Bool {
+  every i in 0..homes.size {
+    every j in 0..i { homes[i].id != homes[j].id }
+  }
+}
+
+pub spec fn are_separate(a: Household, b: Household) -> Bool {
+  a.id != b.id and (a.lives_in is none or a.lives_in != b.lives_in)
+}
+
+pub spec fn is_well_formed(household: Household, homes: [Home], date: Date) -> Bool {
+  household.waiting_since <= date
+    and (every id in household.declined { is_listed(id, homes) })
+    and are_a_family(household.members, date)
+}
+
+pub spec fn is_listed(id: Name, homes: [Home]) -> Bool {
+  any home in homes { home.id == id }
+}
+
+// They've all been born, their names differ, and each one's partner is another of them.
+pub spec fn are_a_family(members: [Person], date: Date) -> Bool {
+  every i, person in members {
+    person.born <= date
+      and (every j in 0..i { members[j].name != person.name })
+      and if person.partner is not none {
+        any j, other in members { j != i and are_partners(person, other) }
+      }
+  }
+}
