@@ -24,6 +24,8 @@ type Draft { chains: List<Chain>, places: List<Place?> }
 
 // Returns a chain for each vacant home, in the order that the homes are listed.
 pub fn plan(register: Register) -> List<Chain> {
+  claim terminates
+  claim never panics
   claim start_at_vacancies(register, result)
   claim every chain in result { is_connected(register, chain) }
   claim promises.nothing_is_offered_twice(result)
@@ -48,7 +50,9 @@ fn first_offers(register: Register) -> Draft {
 
   var draft = Draft.new(register), round = 0
   while draft.chains.any(chain => chain.links.size == round) {
+    decreases register.entries.size - round
     invariant draft.is_sound(register)
+    invariant draft.no_chain_outgrows_offers()
 
     // A chain that has fallen behind the round is finished, since offers are never taken back.
     invariant every chain in draft.chains {
@@ -56,6 +60,7 @@ fn first_offers(register: Register) -> Draft {
     }
 
     for chain in 0..draft.chains.size {
+      invariant draft.no_chain_outgrows_offers()
       invariant every at, other in draft.chains {
         spec due = if at < chain { round + 1 } else { round }
         other.links.size == due or (other.links.size < due and draft.is_finished(register, other))
@@ -87,6 +92,7 @@ fn Draft.extend(edit self, register: Register, chain: Size) {
   proved require chain < @chains.size and @is_sound(register)
   proved require every other in @chains { other.links.size <= @chains[chain].links.size + 1 }
   claim @is_sound(register) and @chains.size == old @chains.size
+  claim if (old self).no_chain_outgrows_offers() { @no_chain_outgrows_offers() }
   claim every at, other in @chains { at == chain or other == (old @chains)[at] }
   claim every at, place in old @places { place is none or @places[at] == place }
   claim @chains[chain].links.size == (old @chains)[chain].links.size + 1

@@ -76,6 +76,9 @@ pub Problem is Shown {
 
 // Checks the records, and works out each household's needs from its members' ages on `date`.
 pub fn Register.new(records: Records, date: Date) -> Register {
+  claim terminates
+  claim never panics
+
   // Records with a mistake are refused, and no others are.
   claim succeeds == are_consistent(records, date)
 

@@ -48,6 +48,13 @@ spec fn Draft.is_finished(self, register: Register, chain: Chain) -> Bool {
   }
 }
 
+// Each link uses up a household, which is why the rounds come to an end.
+spec fn Draft.no_chain_outgrows_offers(self) -> Bool {
+  every chain in @chains {
+    chain.links.size <= @places.count(offer => offer is not none)
+  }
+}
+
 // The first `count` links of the chain have their fallbacks.
 spec fn Draft.has_fallbacks(self, register: Register, chain: Size, count: Int) -> Bool {
   chain < @chains.size and every at, link in @chains[chain].links {
