@@ -1,5 +1,6 @@
 // These tests run the real main on a simulated machine.
 import server/scenarios { CommandResult, run_command }
+import ./model { Trust, model_offers }
 
 const example: Str = embed "../examples/trust.json"
 
@@ -57,6 +58,39 @@ test "plan says when a home is left empty, or none is vacant" with scenarios {
       """
     expect plan_of(example.replace(`"vacant": true`, `"vacant": false`)).stdout
       == "Offers on 2027-01-06\n\nNo home is vacant.\n"
+  })
+}
+
+// The lines that `plan` should print, from the model's offers, with one space between columns.
+fn expected_lines(records: Records) -> List<Text> {
+  offers = model_offers(records)
+  var lines: List<Text> = ["Offers on 2027-01-06"]
+  for number, vacancy in records.homes.filter(home => home.vacant) {
+    moves = offers.filter(offer => offer.chain == number)
+    noun = if moves.size == 1 { "household" } else { "households" }
+    lines.append(["", "Chain {number + 1} houses {moves.size} {noun}"])
+    if not moves.is_empty() { lines.push("Home Offered to Moving from Fallback") }
+
+    var empty: Text? = vacancy.id
+    for move in moves {
+      empty = records.households.first_where(household => household.id == move.household)?.lives_in
+      lines.push("{move.home} {move.household} {empty else "-"} {move.fallback else "-"}")
+    }
+
+    if empty is some(home) {
+      lines.push("{home} is left empty: no eligible household is without an offer.")
+    }
+  }
+
+  lines
+}
+
+test "plan prints the model's offers, from a generated trust's JSON" (trust: Trust) with scenarios {
+  records = trust.records()
+  with_tool(() => {
+    run = plan_of(json.encode(records))
+    expect run.exit_code == 0 and run.stderr == ""
+    expect run.stdout.lines().map(line => line.words().list().join(" ")) == expected_lines(records)
   })
 }
 

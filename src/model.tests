@@ -21,7 +21,7 @@ data HouseholdSketch {
   declined: Few?,
 }
 
-data Trust {
+pub data Trust {
   vacancies: [HomeSketch; 3],
   vacancy_count: Few,
   residents: [(HomeSketch, HouseholdSketch); 8],
@@ -53,7 +53,7 @@ fn HouseholdSketch.household(self, number: Int) -> Household {
   }
 }
 
-fn Trust.records(self) -> Records {
+pub fn Trust.records(self) -> Records {
   var homes = List<Home>(), households = List<Household>()
   for sketch in @vacancies[..@vacancy_count + 1] {
     homes.push(Home { ..sketch.home(homes.size), vacant: true })
@@ -74,7 +74,7 @@ fn Trust.records(self) -> Records {
   Records { sharing: @sharing.rules(), max_spare_bedrooms: @max_spare_bedrooms, homes, households }
 }
 
-data Offer { chain: Int, home: Text, household: Text, fallback: Text? }
+pub data Offer { chain: Int, home: Text, household: Text, fallback: Text? }
 
 fn first_choice(records: Records, home_id: Str, excluded: [Text]) -> Household? {
   home = records.homes.first_where(each_home => each_home.id == home_id) else panic("it's listed")
@@ -95,7 +95,7 @@ fn first_choice(records: Records, home_id: Str, excluded: [Text]) -> Household? 
 }
 
 // Empty homes wait in a queue, and each freed home joins the back of it.
-fn model_offers(records: Records) -> List<Offer> {
+pub fn model_offers(records: Records) -> List<Offer> {
   var empty = List<(Int, Text)>(), offers = List<Offer>()
   for home in records.homes.filter(each_home => each_home.vacant) {
     empty.push((empty.size, home.id))

@@ -14,6 +14,48 @@ test "the example is read" {
   expect records.households[4].access_needs == Set.of([Adaptation.step_free, Adaptation.wheelchair])
 }
 
+test "the fields that the example leaves out are read too" {
+  with_gap = read_with(`"same_sex_under": 16`, `"same_sex_under": 16, "age_gap_under": 5`)
+  expect with_gap.sharing
+    == SharingRules { any_sex_under: 10, same_sex_under: 16, age_gap_under: 5 }
+
+  with_refusal = read_with(`"id": "Haddad"`, `"id": "Haddad", "declined": ["9 Birch Row"]`)
+  expect with_refusal.households[2].declined.keys() == ["9 Birch Row"]
+  expect read_with(`"max_spare_bedrooms": 0,`, "").max_spare_bedrooms is none
+}
+
+test "a field that's given twice is refused, since either could hide a need" {
+  expect read_with(`"id": "Reyes"`, `"id": "Reyes", "access_needs": []`) fails json.Error {
+    path: "households[4].access_needs",
+    ..,
+  }
+}
+
+test "a negative limit is refused" {
+  expect read_with(`"max_spare_bedrooms": 0`, `"max_spare_bedrooms": -1`) fails json.Error {
+    path: "max_spare_bedrooms",
+    ..,
+  }
+
+  expect read_with(`"any_sex_under": 10`, `"any_sex_under": -1`) fails json.Error {
+    path: "sharing.any_sex_under",
+    ..,
+  }
+
+  expect read_with(`"max_monthly_cost": 1200`, `"max_monthly_cost": -0.01`) fails json.Error {
+    path: "households[0].max_monthly_cost",
+    ..,
+  }
+}
+
+test "a household with no members is refused, since it would need no bedroom" {
+  nobody = `{"id": "Lee", "members": [], "waiting_since": "2020-01-01", "max_monthly_cost": 900},`
+  expect read_with(`"households": [`, `"households": [` + nobody) fails json.Error {
+    path: "households[0].members",
+    ..,
+  }
+}
+
 test "a misspelled field or adaptation is refused" {
   expect read_with("access_needs", "acess_needs") fails json.Error { .. }
   expect read_with("wheelchair", "wheel chair") fails json.Error { .. }

@@ -31,5 +31,9 @@ expect_text err 'household Haddad starts waiting after the date of the plan'
 expect_exit 2 "$PROGRAM" plan missing --on 2027-01-06
 expect_text err 'no such file or folder'
 
+# With standard output closed, the offers are lost, and the exit code has to say so.
+expect_exit 3 sh -c '"$PROGRAM" plan trust.json --on 2027-01-06 >&-'
+expect_text err 'the output is incomplete'
+
 expect_exit 0 "$PROGRAM" --help
 expect_text out usage
