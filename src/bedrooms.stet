@@ -90,9 +90,9 @@ pub fn SharingRules.arrange(self, people: [Person], on: Date) -> List<Bedroom> {
   claim is_best_arrangement(self, result, people, on)
 
   var bedrooms = List<Bedroom>(), without_bed = people.sorted_by(person => person.born)
+
+  // The loop uses `greedy_count` rooms, and no arrangement uses fewer.
   spec by_age = without_bed
-  prove is_eldest_first(by_age)
-  prove every person: Person { by_age.count_of(person) == people.count_of(person) }
   prove every other: List<Bedroom> {
     if is_arrangement(self, other, people, on) { greedy_count(self, by_age, on) <= other.size }
   } by {
@@ -104,12 +104,6 @@ pub fn SharingRules.arrange(self, people: [Person], on: Date) -> List<Bedroom> {
     invariant every person: Person {
       beds_for(bedrooms, person) + without_bed.count_of(person) == people.count_of(person)
     }
-
-    invariant every person in people {
-      without_bed.has(person) or bedrooms.any(bedroom => bedroom.sleeps(person))
-    }
-
-    invariant bedrooms.sum(bedroom => bedroom.beds()) + without_bed.size == people.size
 
     eldest = without_bed.remove(0)
     bedrooms.push(match without_bed.find_where(other => @can_share(eldest, other, on)) {

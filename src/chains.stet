@@ -51,8 +51,10 @@ fn first_offers(register: Register) -> Draft {
   var draft = Draft.new(register), round = 0
   while draft.chains.any(chain => chain.links.size == round) {
     decreases register.entries.size - round
-    invariant draft.is_sound(register)
     invariant draft.no_chain_outgrows_offers()
+
+    // The offers so far keep every rule, so only the ends of the chains are still open.
+    invariant draft.is_sound(register)
 
     // A chain that has fallen behind the round is finished, since offers are never taken back.
     invariant every chain in draft.chains {
@@ -60,7 +62,6 @@ fn first_offers(register: Register) -> Draft {
     }
 
     for chain in 0..draft.chains.size {
-      invariant draft.no_chain_outgrows_offers()
       invariant every at, other in draft.chains {
         spec due = if at < chain { round + 1 } else { round }
         other.links.size == due or (other.links.size < due and draft.is_finished(register, other))

@@ -200,13 +200,7 @@ fn check_household(household: Household, home_positions: Map<Name, Size>, date: 
     if person.born > date { fail Problem.not_yet_born(household.id, person.name) }
   }
 
-  for position, person in household.members {
-    invariant every i in 0..position {
-      if household.members[i].partner is not none {
-        any j, other in household.members { j != i and are_partners(household.members[i], other) }
-      }
-    }
-
+  for person in household.members {
     partner = person.partner else continue
     is_mutual = partners.get(partner) is some(some(named)) and named == person.name
     if partner == person.name or not is_mutual {

@@ -105,6 +105,7 @@ spec fn exchange(rules: SharingRules, rooms: [Bedroom], people: [Person], on: Da
   proof count_without(others, at)
   if given_up == choice { return rest }
 
+  // The eldest's choice leaves another room, and whoever the eldest gave up takes that bed.
   prove others.count_of(choice) > 0
   second = room_of(rest, choice)
   if given_up is some(a) and roommate_in(rest[second], choice) is some(b) {
