@@ -12,6 +12,8 @@ SPEC.md is silent on these. Each says what the program does until the owner deci
   Reserving it for one home could send another, adapted home past a household that needs it.
 - **Should a household pass up one home so that more are housed?** No. Each home goes by priority
   alone, even where another pairing would fill more homes. Swaps with no vacancy aren't looked for.
+- **Is there a least age for a partner?** No. Two members who name each other share a bedroom
+  whatever their ages, so a child who is listed as a partner by mistake isn't caught.
 
 ## Rules that always hold
 1. No home goes to two households, and no household is given two homes.
@@ -22,11 +24,12 @@ SPEC.md is silent on these. Each says what the program does until the owner deci
 5. Nobody is passed over for a household of lower priority, and no home stays empty while an
    eligible household has no offer.
 6. Turning to a fallback takes no household away from a move that would otherwise go ahead.
-7. Everyone has a bed, and nobody shares a bedroom against the trust's rules.
+7. Everyone has a bed, and nobody shares a bedroom against the trust's rules. A household's bedroom
+   need is the fewest that allows this.
 
 ## Other rules
-- One mistake in the records refuses them all, and only the first is reported. An unknown field is a
-  mistake, and so is a `lives_in` or `declined` home that isn't listed.
+- One mistake in the records refuses them all, and only the first is reported. An unknown or
+  repeated field is a mistake, and so is a `lives_in` or `declined` home that isn't listed.
 - Ids and names are compared exactly, case included. Members of a household need different names.
 - A home can't be vacant and lived in, or be lived in by two listed households.
 - A birth or waiting date after the plan's date is refused as a slip. To count an expected baby,

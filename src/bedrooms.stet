@@ -76,8 +76,8 @@ pub fn SharingRules.can_share(self, a: Person, b: Person, on: Date) -> Bool {
 //
 // The eldest without a bed shares with the eldest who can join them. That never costs a room: if a
 // best arrangement gave those two other roommates, the roommates could share with each other. This
-// depends on the rules in `can_share`, so a new kind of rule may need a real search. The
-// proof of `roommates_can_swap` fails if it does.
+// depends on the rules in `can_share`, so a new kind of rule may need a real search. If it does,
+// the proof of `roommates_can_swap` will fail.
 pub fn SharingRules.arrange(self, people: [Person], on: Date) -> List<Bedroom> {
   // Everyone has a bed, there are no other beds, and nobody shares against the rules.
   claim every person in people { result.any(bedroom => bedroom.sleeps(person)) }
