@@ -76,3 +76,17 @@ test "an adapted home falls back to a household that needs it" {
   ]
   expect fallbacks([adapted(vacant("A"), [:hoist])], households) == ["Roy"]
 }
+
+test "an adapted home doesn't fall back past a household whose offer depends on someone's move" {
+  homes = [adapted(vacant("A"), [:hoist]), vacant("B"), adapted(occupied("C"), [:hoist])]
+  households = [
+    needing(applicant("Kay", 2001), [:hoist]),
+    needing(applicant("Roy", 2002), [:hoist]),
+    resident("Lee", "C", 2003),
+    applicant("Zed", 2025),
+  ]
+  expect moves(homes, households) == ["A: Kay", "B: Lee, C: Roy"]
+
+  // If Kay and Lee both say no, A is the only home that Roy can use.
+  expect fallbacks(homes, households) == ["Roy", "Zed, Zed"]
+}
