@@ -80,6 +80,16 @@ pub spec fn is_committed(chains: [Chain], household: Int, chain: Int, link: Int)
   }
 }
 
+// Whether the household has had an offer that nobody else's refusal can cancel, once the moves
+// before this link are going ahead.
+pub spec fn has_sure_offer(chains: [Chain], household: Int, chain: Int, link: Int) -> Bool {
+  any c, other in chains {
+    any l, move in other.links {
+      move.household == household and (l == 0 or (c == chain and l <= link))
+    }
+  }
+}
+
 pub spec fn needs_adaptations_of(register: Register, household: Int, home: Int) -> Bool {
   entry = register.entries.get(household) else return false
   offered = register.homes.get(home) else return false
@@ -130,7 +140,7 @@ pub spec fn offers_meet_needs(register: Register, chain: Chain) -> Bool {
 }
 
 // An eligible household that needs a home's adaptations is only passed over for one that doesn't if
-// it has been offered another home.
+// it has been offered another home. A fallback only passes it over if that offer is sure.
 pub spec fn adapted_homes_go_to_need(register: Register, chains: [Chain]) -> Bool {
   every c, chain in chains {
     every at, link in chain.links {
@@ -139,7 +149,7 @@ pub spec fn adapted_homes_go_to_need(register: Register, chains: [Chain]) -> Boo
             and needs_adaptations_of(register, household, link.home) {
           (needs_adaptations_of(register, link.household, link.home)
               or has_offer_by(chains, household, at))
-            and (is_committed(chains, household, c, at)
+            and (has_sure_offer(chains, household, c, at)
               or (link.fallback is some(fallback)
                 and needs_adaptations_of(register, fallback, link.home)))
         }
