@@ -23,7 +23,8 @@ SPEC.md is silent on these. Each says what the program does until the owner deci
 4. An adapted home goes to an eligible household that needs it before any other.
 5. Nobody is passed over for a household of lower priority, and no home stays empty while an
    eligible household has no offer.
-6. Turning to a fallback takes no household away from a move that would otherwise go ahead.
+6. Turning to a fallback cancels nobody else's move. It only takes a household from another chain
+   to keep rule 4, and the home that it was offered there then has to be offered again.
 7. Everyone has a bed, and nobody shares a bedroom against the trust's rules. A household's bedroom
    need is the fewest that allows this.
 

@@ -2,7 +2,9 @@
 part proofs/chains
 
 import ./priority { next_in_line }
-import ./promises { home_at, is_ahead, is_connected, may_have, start_at_vacancies }
+import ./promises {
+  home_at, is_ahead, is_connected, may_have, needs_adaptations_of, start_at_vacancies,
+}
 import ./register { Register }
 
 // One move. `home` is a position in the register's homes, and households are positions in its
@@ -39,6 +41,7 @@ pub fn plan(register: Register) -> List<Chain> {
   var draft = first_offers(register)
   draft.add_fallbacks(register)
   proof promises.need_comes_first(register)
+  proof fallbacks_keep_promise(draft, register)
   draft.chains
 }
 
@@ -113,6 +116,29 @@ fn is_free_after(offer: Place?, refused: Place) -> Bool {
   place.chain == refused.chain and place.link > refused.link
 }
 
+// Whether a household could still end up with no offer, once the moves before `refused` are going
+// ahead. In another chain, only the offer of a vacant home is safe from other people's refusals.
+fn is_unsure_after(offer: Place?, refused: Place) -> Bool {
+  place = offer else return true
+  place.link > if place.chain == refused.chain { refused.link } else { 0 }
+}
+
+fn Draft.fallback_for(self, register: Register, home: Size, refused: Place) -> Size? {
+  proved require home < register.homes.size and @places.size == register.entries.size
+  claim @is_fallback(register, home, refused, result)
+
+  free = next_in_line(register, home, @places.map(offer => is_free_after(offer, refused)))
+  if register.homes[home].adaptations.is_empty() or has_access_needs(register, free) { return free }
+
+  // An adapted home isn't given away while a household that needs it may yet be left with nothing.
+  unsure = next_in_line(register, home, @places.map(offer => is_unsure_after(offer, refused)))
+  if has_access_needs(register, unsure) { unsure } else { free }
+}
+
+fn has_access_needs(register: Register, household: Size?) -> Bool {
+  household is some(position) and not register.entries[position].household.access_needs.is_empty()
+}
+
 fn Draft.add_fallbacks(edit self, register: Register) {
   proved require @is_sound(register)
   claim @places == old @places and has_same_moves(@chains, old @chains)
@@ -122,9 +148,8 @@ fn Draft.add_fallbacks(edit self, register: Register) {
     for link in 0..@chains[chain].links.size {
       invariant @has_fallbacks(register, chain, link)
 
-      is_free = @places.map(offer => is_free_after(offer, Place { chain, link }))
       @chains[chain].links[link].fallback =
-        next_in_line(register, @chains[chain].links[link].home, is_free)
+        @fallback_for(register, @chains[chain].links[link].home, Place { chain, link })
     }
   }
 }

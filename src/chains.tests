@@ -90,3 +90,34 @@ test "an adapted home doesn't fall back past a household whose offer depends on 
   // If Kay and Lee both say no, A is the only home that Roy can use.
   expect fallbacks(homes, households) == ["Roy", "Zed, Zed"]
 }
+
+test "a freed adapted home falls back to another chain only if nobody free needs it" {
+  homes = [
+    vacant("A"),
+    vacant("B"),
+    adapted(occupied("C"), [:hoist]),
+    adapted(occupied("D"), [:hoist]),
+  ]
+  households: List<Household> = [
+    resident("Lee", "C", 2001),
+    resident("Kay", "D", 2002),
+    needing(applicant("Roy", 2003), [:hoist]),
+    needing(applicant("Sam", 2004), [:hoist]),
+    applicant("Zed", 2005),
+  ]
+  expect moves(homes, households) == ["A: Lee, C: Roy", "B: Kay, D: Sam"]
+  expect fallbacks(homes, households) == ["Zed, Sam", "Zed, Roy"]
+
+  tam = needing(applicant("Tam", 2026), [:hoist])
+  expect fallbacks(homes, households + [tam]) == ["Zed, Tam", "Zed, Tam"]
+}
+
+test "a household that's offered a vacant adapted home isn't the fallback for another" {
+  homes = [adapted(vacant("A"), [:hoist]), adapted(vacant("B"), [:hoist])]
+  households = [
+    needing(applicant("Kay"), [:hoist]),
+    needing(applicant("Roy"), [:hoist]),
+    applicant("Zed"),
+  ]
+  expect fallbacks(homes, households) == ["Zed", "Zed"]
+}

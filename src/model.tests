@@ -108,10 +108,20 @@ pub fn model_offers(records: Records) -> List<Offer> {
     if household.lives_in is some(freed) { empty.push((chain, freed)) }
   }
 
+  direct = offers.filter(offer => records.homes.any(home => home.id == offer.home and home.vacant))
+  without_needs = records.households
+    .filter(household => household.access_needs.is_empty())
+    .map(household => household.id)
   for at in 0..offers.size {
     others = offers[at + 1..].filter(offer => offer.chain != offers[at].chain)
     excluded = offers[..at + 1].map(offer => offer.household) + others.map(offer => offer.household)
-    offers[at].fallback = first_choice(records, offers[at].home, excluded)?.id
+    answered = offers[..at + 1].filter(offer => offer.chain == offers[at].chain)
+    sure = (direct + answered).map(offer => offer.household)
+
+    // The fallback is the first that's found of: free and in need, unsure and in need, and free.
+    choices = [excluded + without_needs, sure + without_needs, excluded]
+    offers[at].fallback =
+      choices.filter_map(ids => first_choice(records, offers[at].home, ids)?.id).first()
   }
 
   offers.sorted_by(offer => offer.chain)
@@ -154,8 +164,15 @@ test "the moves can be carried out, and still can if any one goes to its fallbac
   carry_out(records, offers)
   for at, refused in offers {
     household = refused.fallback else continue
-    other_chains = offers[at..].filter(offer => offer.chain != refused.chain)
-    carry_out(records, offers[..at] + [Offer { ..refused, household }] + other_chains)
+    earlier = offers[..at].filter(offer => offer.chain == refused.chain)
+
+    // A fallback from another chain gives up its offer there, and all the other moves go ahead.
+    may_switch =
+      records.households.any(other => other.id == household and not other.access_needs.is_empty())
+    other_chains = offers.filter(
+      offer => offer.chain != refused.chain and not (may_switch and offer.household == household)
+    )
+    carry_out(records, earlier + [Offer { ..refused, household }] + other_chains)
   }
 }
 

@@ -182,11 +182,36 @@ pub spec fn no_home_is_wasted(register: Register, chains: [Chain]) -> Bool {
   }
 }
 
-// A fallback is the first in line of the eligible households that a refusal would leave free.
+// The household is the first in line of those that need the home's adaptations and have no sure
+// offer, and a refusal at this link would leave none of them free.
+pub spec fn is_first_in_need(
+  register: Register,
+  chains: [Chain],
+  household: Int,
+  home: Int,
+  chain: Int,
+  link: Int,
+) -> Bool {
+  needs_adaptations_of(register, household, home)
+    and not has_sure_offer(chains, household, chain, link)
+    and every rival in 0..register.entries.size {
+      if may_have(register, rival, home)
+          and needs_adaptations_of(register, rival, home)
+          and not has_sure_offer(chains, rival, chain, link) {
+        is_committed(chains, rival, chain, link) and not is_ahead(register, rival, household)
+      }
+    }
+}
+
+// A fallback is the first in line of the eligible households that a refusal would leave free. It
+// only comes from another chain to keep an adapted home for a household that needs it.
 pub spec fn fallbacks_are_next_in_line(register: Register, chains: [Chain]) -> Bool {
   every c, chain in chains {
     every at, link in chain.links {
-      (if link.fallback is some(fallback) { not is_committed(chains, fallback, c, at) })
+      (if link.fallback is some(fallback) {
+        not is_committed(chains, fallback, c, at)
+          or is_first_in_need(register, chains, fallback, link.home, c, at)
+      })
         and every household in 0..register.entries.size {
           if may_have(register, household, link.home)
               and not is_committed(chains, household, c, at) {

@@ -58,21 +58,82 @@ spec fn Draft.no_chain_outgrows_offers(self) -> Bool {
 // The first `count` links of the chain have their fallbacks.
 spec fn Draft.has_fallbacks(self, register: Register, chain: Size, count: Int) -> Bool {
   chain < @chains.size and every at, link in @chains[chain].links {
-    if at < count { @has_fallback(register, link, Place { chain, link: at }) }
+    if at < count {
+      @is_fallback(register, link.home, Place { chain, link: at }, link.fallback)
+    }
   }
 }
 
-spec fn Draft.has_fallback(self, register: Register, link: Link, place: Place) -> Bool {
-  (if link.fallback is some(fallback) {
-    may_have(register, fallback, link.home)
+spec fn Draft.is_fallback(
+  self,
+  register: Register,
+  home: Size,
+  refused: Place,
+  choice: Size?,
+) -> Bool {
+  (if choice is some(fallback) {
+    may_have(register, fallback, home)
       and fallback < @places.size
-      and is_free_after(@places[fallback], place)
+      and (is_free_after(@places[fallback], refused)
+        or @is_first_in_need(register, home, refused, fallback))
   })
     and every other, offer in @places {
-      if may_have(register, other, link.home) and is_free_after(offer, place) {
-        link.fallback is some(fallback) and not is_ahead(register, other, fallback)
+      if may_have(register, other, home) {
+        (if is_free_after(offer, refused) {
+          choice is some(fallback) and not is_ahead(register, other, fallback)
+        })
+          and if is_unsure_after(offer, refused) and needs_adaptations_of(register, other, home) {
+            choice is some(fallback) and needs_adaptations_of(register, fallback, home)
+          }
       }
     }
+}
+
+spec fn Draft.is_first_in_need(
+  self,
+  register: Register,
+  home: Size,
+  refused: Place,
+  household: Size,
+) -> Bool {
+  household < @places.size
+    and is_unsure_after(@places[household], refused)
+    and needs_adaptations_of(register, household, home)
+    and every other, offer in @places {
+      if may_have(register, other, home)
+          and needs_adaptations_of(register, other, home)
+          and is_unsure_after(offer, refused) {
+        not is_free_after(offer, refused) and not is_ahead(register, other, household)
+      }
+    }
+}
+
+// What the planner reads from a household's place is what the promises read from the chains.
+proof fn place_tells_all(draft: Draft, household: Size, chain: Size, link: Size) {
+  require draft.places_match(), household < draft.places.size
+  claim is_free_after(draft.places[household], Place { chain, link })
+    == not promises.is_committed(draft.chains, household, chain, link)
+  claim is_unsure_after(draft.places[household], Place { chain, link })
+    == not promises.has_sure_offer(draft.chains, household, chain, link)
+}
+
+proof fn fallbacks_keep_promise(draft: Draft, register: Register) {
+  require draft.places_match(), draft.places.size == register.entries.size
+  require every at, chain in draft.chains { draft.has_fallbacks(register, at, chain.links.size) }
+  claim promises.fallbacks_are_next_in_line(register, draft.chains)
+
+  prove every chain in 0..draft.chains.size {
+    every link in 0..draft.chains[chain].links.size {
+      every household in 0..draft.places.size {
+        is_free_after(draft.places[household], Place { chain, link })
+            == (not promises.is_committed(draft.chains, household, chain, link))
+          and is_unsure_after(draft.places[household], Place { chain, link })
+            == (not promises.has_sure_offer(draft.chains, household, chain, link))
+      }
+    }
+  } by {
+    place_tells_all(draft, household, chain, link)
+  }
 }
 
 spec fn has_same_moves(a: [Chain], b: [Chain]) -> Bool {
