@@ -1,0 +1,43 @@
+#!/bin/sh
+# Adds the library to a new project, as a user would, and calls it with records built in code.
+set -eu
+
+library=$(cd "$(dirname "$0")/.." && pwd)
+scratch=$(mktemp -d)
+trap 'rm -rf "$scratch"' EXIT
+
+stet new "$scratch/caller" tool empty
+cd "$scratch/caller"
+stet add "$library" trust/vacancy_chains
+
+cat > src/main.stet <<'END'
+import time { Date }
+import trust/vacancy_chains { Home, Household, Person, Records, Register, SharingRules }
+
+fn day(text: Str) -> Date { Date.parse(text) else panic("that's a date") }
+
+fn main() {
+  lee = Household {
+    id: "Lee",
+    members: [Person { name: "Di", born: day("1990-05-01"), sex: :female }],
+    waiting_since: day("2020-01-01"),
+    max_monthly_cost: 1000,
+  }
+  records = Records {
+    sharing: SharingRules { any_sex_under: 10, same_sex_under: 16 },
+    homes: [Home { id: "A", bedrooms: 1, monthly_cost: 900, vacant: true }],
+    households: [lee],
+  }
+
+  register = Register(records, day("2027-01-06"))
+  link = vacancy_chains.plan(register)[0].links[0]
+  Console.print("{register.homes[link.home].id}: {register.entries[link.household].household.id}")
+  _ = Register(records, day("2019-01-01")) catch problem { Console.print(problem.text()) }
+}
+END
+
+stet run src/main.stet > out
+diff - out <<'END'
+A: Lee
+household Lee starts waiting after the date of the plan
+END
