@@ -1,15 +1,13 @@
 // Calls the library on the example trust, and prints each move.
 import time { Date }
-import /src/chains
-import /src/records { Records }
-import /src/register { Register }
+import vacancy_chains { Records, Register }
 
 const example: [u8] = embed "trust.json"
 
 fn main() {
   date = Date.of(2027, 1, 6) else panic("that's a date")
   trust = Register(Records.from_json(example), date)
-  for chain in chains.plan(trust) {
+  for chain in vacancy_chains.plan(trust) {
     for link in chain.links {
       Console.print("{trust.homes[link.home].id}: {trust.entries[link.household].household.id}")
     }

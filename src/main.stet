@@ -4,9 +4,7 @@ import io
 import json
 import system
 import time { Date }
-import ./chains
-import ./records { Records }
-import ./register { Problem, Register }
+import vacancy_chains { Problem, Records, Register }
 import ./report
 
 // Offers a land trust's vacant homes, and follows the chain of moves from each.
@@ -30,7 +28,7 @@ fn run(options: Options) -> Text {
   match options.command {
     :plan(file) => {
       trust = load(file, options.on)
-      report.offers(trust, chains.plan(trust))
+      report.offers(trust, vacancy_chains.plan(trust))
     }
     :needs(file) => report.needs(load(file, options.on))
   }

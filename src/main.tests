@@ -118,5 +118,5 @@ test "damaged records are planned or refused, with no panic" (position: u16, new
   if new_byte is some(byte) { input[index] = byte } else { input.truncate(index) }
   date = Date.of(2027, 1, 6) else panic("that's a date")
   trust = Register(Records.from_json(input), date) catch _ { return }
-  expect report.offers(trust, chains.plan(trust)).starts_with("Offers on 2027-01-06\n")
+  expect report.offers(trust, vacancy_chains.plan(trust)).starts_with("Offers on 2027-01-06\n")
 }

@@ -1,8 +1,6 @@
 // Describes needs and plans as text for staff.
 import unicode
-import ./bedrooms { Bedroom }
-import ./chains { Chain, Link }
-import ./register { Register }
+import vacancy_chains { Bedroom, Chain, Link, Register }
 
 pub fn needs(register: Register) -> Text {
   var rows: List<List<Text>> = [["Household", "Waiting since", "Can pay", "Access", "Bedrooms"]]
