@@ -47,7 +47,7 @@ fn age(born: Date, on: Date) -> Int {
   Int(on.year) - born.year - if has_had_birthday { 0 } else { 1 }
 }
 
-pub fn SharingRules.can_share(self, a: Person, b: Person, on: Date) -> Bool {
+internal fn SharingRules.can_share(self, a: Person, b: Person, on: Date) -> Bool {
   claim result == may_share(self, a, b, on)
 
   // Whatever the rules are, nobody who needs their own room shares one. Nobody who has a partner,
@@ -78,7 +78,7 @@ pub fn SharingRules.can_share(self, a: Person, b: Person, on: Date) -> Bool {
 // best arrangement gave those two other roommates, the roommates could share with each other. This
 // depends on the rules in `can_share`, so a new kind of rule may need a real search. If it does,
 // the proof of `roommates_can_swap` will fail.
-pub fn SharingRules.arrange(self, people: [Person], on: Date) -> List<Bedroom> {
+internal fn SharingRules.arrange(self, people: [Person], on: Date) -> List<Bedroom> {
   // Everyone has a bed, there are no other beds, and nobody shares against the rules.
   claim every person in people { result.any(bedroom => bedroom.sleeps(person)) }
   claim result.sum(bedroom => bedroom.beds()) == people.size

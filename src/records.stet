@@ -41,4 +41,6 @@ pub data Records {
 Records is Json
 
 // An unknown field is refused, since skipping a misspelled "access_needs" would lose those needs.
-pub fn Records.from_json(source: [u8]) -> Records { json.decode_strict<Records>(source) }
+pub fn Records.from_json(source: [u8]) -> Records fails json.Error {
+  json.decode_strict<Records>(source)
+}

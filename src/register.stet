@@ -75,7 +75,7 @@ pub Problem is Shown {
 }
 
 // Checks the records, and works out each household's needs from its members' ages on `date`.
-pub fn Register.new(records: Records, date: Date) -> Register {
+pub fn Register.new(records: Records, date: Date) -> Register fails Problem {
   claim terminates
   claim never panics
 

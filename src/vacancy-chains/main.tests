@@ -1,8 +1,8 @@
 // These tests run the real main on a simulated machine.
 import server/scenarios { CommandResult, run_command }
-import ./model { Trust, model_offers }
+import ../model { Trust, model_offers }
 
-const example: Str = embed "../examples/trust.json"
+const example: Str = embed "../../examples/trust.json"
 
 fn with_tool(scene: fn()) {
   scenarios.run(main, autostart: false, files: [("trust.json", example)], scene)

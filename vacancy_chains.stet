@@ -1,0 +1,46 @@
+// Offers a community land trust's vacant homes, and follows the chain of moves from each.
+//
+// Build `Records` in code or from JSON, check them into a `Register`, and call `plan`.
+pub module
+
+import ./src/bedrooms
+import ./src/chains
+import ./src/records
+import ./src/register
+
+// What staff supply.
+pub type Records = records.Records
+pub type Home = records.Home
+pub type Household = records.Household
+pub type Adaptation = records.Adaptation
+pub type Person = bedrooms.Person
+pub type Sex = bedrooms.Sex
+pub type SharingRules = bedrooms.SharingRules
+
+// Values that have limits. Make one from unchecked input with `of`, as in `Name.of(text)`.
+pub type Name = bedrooms.Name
+pub type Years = bedrooms.Years
+pub type Money = records.Money
+pub type BedroomCount = records.BedroomCount
+pub type SpareBedrooms = records.SpareBedrooms
+pub type Members = records.Members
+
+// The checked records with each household's needs, or the mistake that was found in them.
+pub type Register = register.Register
+pub type Entry = register.Entry
+pub type Bedroom = bedrooms.Bedroom
+pub type Problem = register.Problem
+
+// The moves.
+pub type Chain = chains.Chain
+pub type Link = chains.Link
+
+// Returns a chain for each vacant home, in the order that the homes are listed.
+pub fn plan(trust: Register) -> List<Chain> {
+  // So all that's proved of the planner holds for callers too.
+  claim result == chains.plan(trust)
+  claim terminates
+  claim never panics
+
+  chains.plan(trust)
+}
