@@ -64,6 +64,7 @@ spec fn Draft.has_fallbacks(self, register: Register, chain: Size, count: Int) -
   }
 }
 
+// The promises about a link's fallback, in terms of `places`.
 spec fn Draft.is_fallback(
   self,
   register: Register,
@@ -108,32 +109,11 @@ spec fn Draft.is_first_in_need(
     }
 }
 
-// What the planner reads from a household's place is what the promises read from the chains.
-proof fn place_tells_all(draft: Draft, household: Size, chain: Size, link: Size) {
-  require draft.places_match(), household < draft.places.size
-  claim is_free_after(draft.places[household], Place { chain, link })
-    == not promises.is_committed(draft.chains, household, chain, link)
-  claim is_unsure_after(draft.places[household], Place { chain, link })
-    == not promises.has_sure_offer(draft.chains, household, chain, link)
-}
-
+// What the planner reads from each household's place is what the promise reads from the chains.
 proof fn fallbacks_keep_promise(draft: Draft, register: Register) {
   require draft.places_match(), draft.places.size == register.entries.size
   require every at, chain in draft.chains { draft.has_fallbacks(register, at, chain.links.size) }
   claim promises.fallbacks_are_next_in_line(register, draft.chains)
-
-  prove every chain in 0..draft.chains.size {
-    every link in 0..draft.chains[chain].links.size {
-      every household in 0..draft.places.size {
-        is_free_after(draft.places[household], Place { chain, link })
-            == (not promises.is_committed(draft.chains, household, chain, link))
-          and is_unsure_after(draft.places[household], Place { chain, link })
-            == (not promises.has_sure_offer(draft.chains, household, chain, link))
-      }
-    }
-  } by {
-    place_tells_all(draft, household, chain, link)
-  }
 }
 
 spec fn has_same_moves(a: [Chain], b: [Chain]) -> Bool {
