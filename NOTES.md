@@ -2,18 +2,32 @@
 
 ## Open questions
 SPEC.md is silent on these. Each says what the program does until the owner decides.
+- **Should an adapted home be held while a household that needs it waits on another chain?** No.
+  A household gets one first offer, so a second freed home can go to someone with no need of it. If
+  the first chain then breaks, the household in need has neither. Staff can avoid that by getting
+  every chain's answer at one link before they offer the next.
 - **What is priority?** Need for the home's adaptations, and then the waiting date. Residents and
   applicants share one list, so an applicant who has waited longest ends a chain that a resident
   would have continued. There are no bands for urgency.
 - **Who "needs" an adapted home?** A household that needs any of its adaptations, and none that it
-  lacks. Of two such households, the one that needs more of them goes first, so that a wheelchair
-  home isn't spent on someone who only needs no steps.
+  lacks. Of two such households, the one that needs more of them goes first. Each need counts
+  the same, so one that only needs `step_free` can take a home ahead of one that only needs
+  `wheelchair`, even if another step-free home is vacant.
+- **Should any fallback be able to come from another chain?** Only to keep an adapted home for a
+  household that needs it. Otherwise a household with an offer elsewhere is skipped, however long it
+  has waited and however unsure that offer is. So planning again may not choose the fallback.
 - **May one household be the fallback for several homes?** Yes, though it can take only one.
   Reserving it for one home could send another, adapted home past a household that needs it.
 - **Should a household pass up one home so that more are housed?** No. Each home goes by priority
   alone, even where another pairing would fill more homes. Swaps with no vacancy aren't looked for.
 - **Is there a least age for a partner?** No. Two members who name each other share a bedroom
   whatever their ages, so a child who is listed as a partner by mistake isn't caught.
+- **Are ids that look alike the same?** No. They're compared exactly, as names are, with their case,
+  spaces and encoding of accents. So a vacancy entered twice, once with a space at the end, is
+  offered to two households. The alternative is to refuse such a pair.
+- **Is there an earliest date?** No. A waiting date of 1920, typed for 2020, is the longest wait.
+- **Should spare bedrooms be limited by default?** No. Without `max_spare_bedrooms`, one person who
+  has waited longest gets a four-bedroom house ahead of a family that needs it.
 
 ## Rules that always hold
 1. No home goes to two households, and no household is given two homes.
@@ -21,8 +35,8 @@ SPEC.md is silent on these. Each says what the program does until the owner deci
    will still be living in.
 3. Every offer, first or fallback, meets the household's bedroom, access and affordability needs.
 4. An adapted home goes to an eligible household that needs it before any other.
-5. Nobody is passed over for a household of lower priority, and no home stays empty while an
-   eligible household has no offer.
+5. Nobody without an offer is passed over for a household of lower priority, and no home stays empty
+   while an eligible household has no offer.
 6. Turning to a fallback cancels nobody else's move. It only takes a household from another chain
    to keep rule 4, and the home that it was offered there then has to be offered again.
 7. Everyone has a bed, and nobody shares a bedroom against the trust's rules. A household's bedroom
@@ -31,7 +45,7 @@ SPEC.md is silent on these. Each says what the program does until the owner deci
 ## Other rules
 - One mistake in the records refuses them all, and only the first is reported. An unknown or
   repeated field is a mistake, and so is a `lives_in` or `declined` home that isn't listed.
-- Ids and names are compared exactly, case included. Members of a household need different names.
+- Members of a household need different names.
 - A home can't be vacant and lived in, or be lived in by two listed households.
 - A birth or waiting date after the plan's date is refused as a slip. To count an expected baby,
   give it the plan's date.
