@@ -6,28 +6,16 @@ SPEC.md is silent on these. Each says what the program does until the owner deci
   A household gets one first offer, so a second freed home can go to someone with no need of it. If
   the first chain then breaks, the household in need has neither. Staff can avoid that by getting
   every chain's answer at one link before they offer the next.
-- **What is priority?** Need for the home's adaptations, and then the waiting date. Residents and
-  applicants share one list, so an applicant who has waited longest ends a chain that a resident
-  would have continued. There are no bands for urgency.
 - **Who "needs" an adapted home?** A household that needs any of its adaptations, and none that it
   lacks. Of two such households, the one that needs more of them goes first. Each need counts
   the same, so one that only needs `step_free` can take a home ahead of one that only needs
   `wheelchair`, even if another step-free home is vacant.
-- **Should any fallback be able to come from another chain?** Only to keep an adapted home for a
-  household that needs it. Otherwise a household with an offer elsewhere is skipped, however long it
-  has waited and however unsure that offer is. So planning again may not choose the fallback.
-- **May one household be the fallback for several homes?** Yes, though it can take only one.
-  Reserving it for one home could send another, adapted home past a household that needs it.
-- **Should a household pass up one home so that more are housed?** No. Each home goes by priority
-  alone, even where another pairing would fill more homes. Swaps with no vacancy aren't looked for.
 - **Is there a least age for a partner?** No. Two members who name each other share a bedroom
   whatever their ages, so a child who is listed as a partner by mistake isn't caught.
 - **Are ids that look alike the same?** No. They're compared exactly, as names are, with their case,
   spaces and encoding of accents. So a vacancy entered twice, once with a space at the end, is
   offered to two households. The alternative is to refuse such a pair.
 - **Is there an earliest date?** No. A waiting date of 1920, typed for 2020, is the longest wait.
-- **Should spare bedrooms be limited by default?** No. Without `max_spare_bedrooms`, one person who
-  has waited longest gets a four-bedroom house ahead of a family that needs it.
 
 ## Rules that always hold
 1. No home goes to two households, and no household is given two homes.
@@ -54,3 +42,12 @@ SPEC.md is silent on these. Each says what the program does until the owner deci
   a partner shares with nobody else.
 - Money has at most two decimal places. A home has at least one bedroom, so a studio counts as one.
 - A listed resident is taken to want any home that it's eligible for, even one like its own.
+- Residents and applicants share one list, so an applicant who has waited longest ends a chain that
+  a resident would have continued. There are no bands for urgency.
+- An ordinary home's fallback never comes from another chain, however long a household there has
+  waited and however unsure its offer is. So planning again may not choose the fallback.
+- A household may stand by for several homes, though it can take only one.
+- Nobody passes up a home so that more are housed. Each home goes by priority alone, and swaps with
+  no vacancy aren't looked for.
+- Spare bedrooms have no limit unless `max_spare_bedrooms` gives one. Without it, one person who has
+  waited longest gets a four-bedroom house ahead of a family that needs it.
