@@ -1,4 +1,4 @@
-import ./records { Home, Household }
+import ./records { Adaptation, Home, Household }
 import ./samples { adapted, applicant, needing, occupied, records_of, resident, today, vacant }
 
 // Describes each chain as in "A: Lee, B: nobody".
@@ -120,4 +120,26 @@ test "a household that's offered a vacant adapted home isn't the fallback for an
     applicant("Zed"),
   ]
   expect fallbacks(homes, households) == ["Zed", "Zed"]
+}
+
+test "the only wheelchair home goes to a wheelchair user, ahead of a need for no steps" {
+  homes = [adapted(vacant("A"), [:step_free, :wheelchair]), adapted(vacant("B"), [:step_free])]
+  households = [
+    needing(applicant("Sam", 2020), [:step_free]),
+    needing(applicant("Wu", 2024), [:wheelchair]),
+  ]
+  expect moves(homes, households) == ["A: Wu", "B: Sam"]
+  expect fallbacks(homes, households) == ["nobody", "nobody"]
+}
+
+test "one great need comes before several lesser ones, which only break a tie" {
+  homes = [adapted(vacant("A"), Adaptation.all)]
+  households = [
+    needing(applicant("Sam", 2019), [:level_shower, :sensory, :step_free]),
+    needing(applicant("Wu", 2020), [:wheelchair]),
+    needing(applicant("Val", 2021), [:wheelchair, :step_free]),
+    needing(applicant("Roy", 2022), [:hoist]),
+  ]
+  expect moves(homes, households) == ["A: Roy"]
+  expect fallbacks(homes, households) == ["Val"]
 }
