@@ -22,12 +22,23 @@ pub spec fn may_have(register: Register, household: Int, home: Int) -> Bool {
     }
 }
 
-// More access needs come first, then the earlier waiting date, and then the earlier listing.
+// From the greatest access need to the least, the first that only one of them has decides.
+pub spec fn has_greater_need(register: Register, household: Int, rival: Int) -> Bool {
+  a = register.entries.get(household)?.household.access_needs else return false
+  b = register.entries.get(rival)?.household.access_needs else return false
+  if a.has(:hoist) != b.has(:hoist) { return a.has(:hoist) }
+  if a.has(:wheelchair) != b.has(:wheelchair) { return a.has(:wheelchair) }
+  if a.has(:level_shower) != b.has(:level_shower) { return a.has(:level_shower) }
+  if a.has(:sensory) != b.has(:sensory) { return a.has(:sensory) }
+  a.has(:step_free) and not b.has(:step_free)
+}
+
+// The greater need comes first, then the earlier waiting date, and then the earlier listing.
 pub spec fn is_ahead(register: Register, household: Int, rival: Int) -> Bool {
   a = register.entries.get(household)?.household else return false
   b = register.entries.get(rival)?.household else return false
-  a.access_needs.size > b.access_needs.size
-    or (a.access_needs.size == b.access_needs.size
+  has_greater_need(register, household, rival)
+    or (not has_greater_need(register, rival, household)
       and (a.waiting_since < b.waiting_since
         or (a.waiting_since == b.waiting_since and household < rival)))
 }
