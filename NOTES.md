@@ -6,10 +6,6 @@ SPEC.md is silent on these. Each says what the program does until the owner deci
   A household gets one first offer, so a second freed home can go to someone with no need of it. If
   the first chain then breaks, the household in need has neither. Staff can avoid that by getting
   every chain's answer at one link before they offer the next.
-- **Who "needs" an adapted home?** A household that needs any of its adaptations, and none that it
-  lacks. Of two such households, the one that needs more of them goes first. Each need counts
-  the same, so one that only needs `step_free` can take a home ahead of one that only needs
-  `wheelchair`, even if another step-free home is vacant.
 - **Is there a least age for a partner?** No. Two members who name each other share a bedroom
   whatever their ages, so a child who is listed as a partner by mistake isn't caught.
 - **Are ids that look alike the same?** No. They're compared exactly, as names are, with their case,
@@ -22,7 +18,8 @@ SPEC.md is silent on these. Each says what the program does until the owner deci
 2. No resident gives up a home without receiving one, and nobody is offered a home that someone
    will still be living in.
 3. Every offer, first or fallback, meets the household's bedroom, access and affordability needs.
-4. An adapted home goes to an eligible household that needs it before any other.
+4. An adapted home goes to an eligible household that needs it before any other, and to a greater
+   need before a lesser one.
 5. Nobody without an offer is passed over for a household of lower priority, and no home stays empty
    while an eligible household has no offer.
 6. Turning to a fallback cancels nobody else's move. It only takes a household from another chain

@@ -2,7 +2,7 @@
 import ./chains { plan }
 import ./records { Adaptation, Home, Household, Money, Records }
 import ./register { Register }
-import ./samples { adapted, applicant, needing, occupied, today }
+import ./samples { adapted, applicant, needing, occupied, records_of, today, vacant }
 import ./sharing_model { PersonSketch, RulesSketch, family, fewest_rooms }
 
 // Each has few values, so that households often compete and tie.
@@ -76,6 +76,13 @@ pub fn Trust.records(self) -> Records {
 
 pub data Offer { chain: Int, home: Text, household: Text, fallback: Text? }
 
+const greatest_first: List<Adaptation> = [:hoist, :wheelchair, :level_shower, :sensory, :step_free]
+
+// Spells out a household's needs, so that the greater need comes first in a dictionary.
+fn need_order(household: Household) -> Text {
+  greatest_first.map(need => if household.access_needs.has(need) { "a" } else { "b" }).join("")
+}
+
 fn first_choice(records: Records, home_id: Str, excluded: [Text]) -> Household? {
   home = records.homes.first_where(each_home => each_home.id == home_id) else panic("it's listed")
   eligible = records.households.filter(household => {
@@ -87,11 +94,7 @@ fn first_choice(records: Records, home_id: Str, excluded: [Text]) -> Household? 
       and not excluded.has(household.id)
   })
 
-  queue = eligible.sorted_by(household => {
-    (-home.adaptations.intersection(household.access_needs).size, household.waiting_since)
-  })
-
-  queue.first()
+  eligible.sorted_by(household => (need_order(household), household.waiting_since)).first()
 }
 
 // Empty homes wait in a queue, and each freed home joins the back of it.
@@ -145,6 +148,16 @@ fn planned_offers(records: Records) -> List<Offer> {
 
 test "the plan matches the model" (trust: Trust) {
   expect planned_offers(trust.records()) == model_offers(trust.records())
+}
+
+test "any two sets of needs are ranked as in the model" {
+  pair = [("Lee", each(0..32)), ("Kay", each(0..32))]
+  households = pair.map(((id, bits)) => {
+    needing(applicant(id), Adaptation.all.filter(need => (bits >> Int(need)) % 2 == 1))
+  })
+
+  records = records_of([adapted(vacant("A"), Adaptation.all)], households)
+  expect planned_offers(records) == model_offers(records)
 }
 
 // Carries out the moves in order, and expects each to be into an empty home.

@@ -1,6 +1,6 @@
 // Who may be offered a home, and who comes first.
 import ./promises { is_ahead, may_have }
-import ./records { Home, Household }
+import ./records { Home }
 import ./register { Entry, Register }
 
 pub fn is_eligible(register: Register, entry: Entry, home: Home) -> Bool {
@@ -12,11 +12,9 @@ pub fn is_eligible(register: Register, entry: Entry, home: Home) -> Bool {
     and not entry.household.declined.has(home.id)
 }
 
-// Compares two households that are eligible for the same home. It has every adaptation that either
-// needs, so the one with more access needs is the one that would use more of it.
-fn outranks(a: Household, b: Household) -> Bool {
-  if a.access_needs.size != b.access_needs.size { return a.access_needs.size > b.access_needs.size }
-  a.waiting_since < b.waiting_since
+fn outranks(a: Entry, b: Entry) -> Bool {
+  if a.need_rank != b.need_rank { return a.need_rank > b.need_rank }
+  a.household.waiting_since < b.household.waiting_since
 }
 
 // Returns the position of the eligible entry with the highest priority, among those that are
@@ -42,9 +40,7 @@ pub fn next_in_line(register: Register, home: Size, is_available: [Bool]) -> Siz
       }
     }
 
-    if best is some(leader) and not outranks(entry.household, register.entries[leader].household) {
-      continue
-    }
+    if best is some(leader) and not outranks(entry, register.entries[leader]) { continue }
 
     if is_available[position] and is_eligible(register, entry, register.homes[home]) {
       best = position

@@ -1,4 +1,4 @@
-import ./records { Adaptation, Records }
+import ./records { Adaptation, Household, Records }
 import ./samples { applicant, needing, records_of, today, vacant, adapted }
 
 // Returns the household that's first in line for the home, or "nobody".
@@ -34,7 +34,7 @@ test "a home has every adaptation that the household needs" {
   expect chosen(adapted(vacant("A"), Adaptation.all), [lee]) == "Lee"
 }
 
-test "an adapted home goes to whoever needs most of it, however long others have waited" {
+test "an adapted home goes to the greatest need, however long others have waited" {
   home = adapted(vacant("A"), [:step_free, :wheelchair])
   lee = applicant("Lee", 2001)
   kay = needing(applicant("Kay", 2010), [:step_free])

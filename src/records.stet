@@ -11,6 +11,20 @@ pub type Members = List<Person> where it.size > 0, "must have at least one perso
 // None of these implies another, so a home lists all that it has.
 pub type Adaptation = step_free | level_shower | wheelchair | hoist | sensory
 
+// Each need outweighs all the lesser ones together.
+table weight(need: Adaptation) -> Int {
+  :hoist        => 16
+  :wheelchair   => 8
+  :level_shower => 4
+  :sensory      => 2
+  :step_free    => 1
+}
+
+// A number that's higher for the greater need, and is 0 for none.
+pub fn rank_of(needs: Set<Adaptation>) -> Int {
+  Adaptation.all.sum(need => if needs.has(need) { weight(need) } else { 0 })
+}
+
 pub data Home {
   id: Name,
   bedrooms: BedroomCount,

@@ -1,7 +1,7 @@
 // The staff's records, once they've been checked and each household's needs have been worked out.
 import time { Date }
 import ./bedrooms { Bedroom, Name }
-import ./records { Home, Household, Records, SpareBedrooms }
+import ./records { Home, Household, Records, SpareBedrooms, rank_of }
 import ./records_promises {
   are_a_family, are_consistent, are_separate, have_distinct_ids, is_listed, is_well_formed,
 }
@@ -11,6 +11,7 @@ import ./sharing_promises { are_partners, is_best_arrangement }
 pub data Entry {
   household: Household,
   bedrooms: List<Bedroom>,
+  need_rank: Int,       // It's higher for a greater access need, and is 0 for none.
   current_home: Size?,  // A position in the register's homes.
 }
 
@@ -27,6 +28,7 @@ pub type Register {
   claim every i in 0..@entries.size {
     every j in 0..i { @entries[i].household.id != @entries[j].household.id }
   }
+  claim every entry in @entries { entry.need_rank == rank_of(entry.household.access_needs) }
 
   // A resident's home is the one that staff named. It isn't vacant, and isn't anyone else's.
   claim every entry in @entries { entry.is_located_in(@homes) }
@@ -141,7 +143,8 @@ pub fn Register.new(records: Records, date: Date) -> Register fails Problem {
     }
 
     rooms = records.sharing.arrange(household.members, date)
-    entries.push(Entry { household, bedrooms: rooms, current_home })
+    need_rank = rank_of(household.access_needs)
+    entries.push(Entry { household, bedrooms: rooms, need_rank, current_home })
   }
 
   Register { date, max_spare_bedrooms: records.max_spare_bedrooms, homes: records.homes, entries }
