@@ -1,5 +1,7 @@
 import ./records { Adaptation, Home, Household }
-import ./samples { adapted, applicant, needing, occupied, records_of, resident, today, vacant }
+import ./samples {
+  adapted, applicant, needing, occupied, paying, records_of, resident, today, vacant,
+}
 
 // Describes each chain as in "A: Lee, B: nobody".
 fn moves(homes: [Home], households: [Household]) -> List<Text> {
@@ -142,4 +144,20 @@ test "one great need comes before several lesser ones, which only break a tie" {
   ]
   expect moves(homes, households) == ["A: Roy"]
   expect fallbacks(homes, households) == ["Val"]
+}
+
+test "an adapted home falls back to a greater need in another chain, ahead of a free lesser one" {
+  homes = [
+    adapted(vacant("A", cost: 500), [:hoist, :step_free]),
+    vacant("B", cost: 900),
+    adapted(occupied("C", cost: 500), [:hoist]),
+  ]
+  households = [
+    paying(resident("Lee", "C", 2019), 900),
+    paying(needing(applicant("Kay", 2020), [:hoist]), 500),
+    paying(needing(applicant("Roy", 2021), [:hoist]), 500),
+    paying(needing(applicant("Sam", 2022), [:step_free]), 500),
+  ]
+  expect moves(homes, households) == ["A: Kay", "B: Lee, C: Roy"]
+  expect fallbacks(homes, households) == ["Roy", "nobody, nobody"]
 }

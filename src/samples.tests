@@ -39,6 +39,10 @@ pub fn needing(household: Household, needs: [Adaptation]) -> Household {
   Household { ..household, access_needs: Set.of(needs) }
 }
 
+pub fn paying(household: Household, limit: Money) -> Household {
+  Household { ..household, max_monthly_cost: limit }
+}
+
 pub fn records_of(homes: [Home], households: [Household]) -> Records {
   sharing = SharingRules { any_sex_under: 10, same_sex_under: 16 }
   Records { sharing, homes, households }
