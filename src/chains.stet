@@ -34,6 +34,7 @@ pub fn plan(register: Register) -> List<Chain> {
   claim every chain in result { promises.displaces_nobody(register, chain) }
   claim every chain in result { promises.offers_meet_needs(register, chain) }
   claim promises.adapted_homes_go_to_need(register, result)
+  claim promises.fallbacks_keep_to_greatest_need(register, result)
   claim promises.offers_follow_priority(register, result)
   claim promises.no_home_is_wasted(register, result)
   claim promises.fallbacks_are_next_in_line(register, result)

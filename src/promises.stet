@@ -169,6 +169,21 @@ pub spec fn adapted_homes_go_to_need(register: Register, chains: [Chain]) -> Boo
   }
 }
 
+// A fallback only passes over an eligible household of greater need if that one has a sure offer.
+pub spec fn fallbacks_keep_to_greatest_need(register: Register, chains: [Chain]) -> Bool {
+  every c, chain in chains {
+    every at, link in chain.links {
+      every household in 0..register.entries.size {
+        if may_have(register, household, link.home)
+            and link.fallback is some(fallback)
+            and has_greater_need(register, household, fallback) {
+          has_sure_offer(chains, household, c, at)
+        }
+      }
+    }
+  }
+}
+
 // Whoever is passed over has an offer that depends on no more moves than this one does.
 pub spec fn offers_follow_priority(register: Register, chains: [Chain]) -> Bool {
   every chain in chains {
