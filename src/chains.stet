@@ -3,7 +3,8 @@ part proofs/chains
 
 import ./priority { next_in_line }
 import ./promises {
-  home_at, is_ahead, is_connected, may_have, needs_adaptations_of, start_at_vacancies,
+  has_greater_need, home_at, is_ahead, is_connected, may_have, needs_adaptations_of,
+  start_at_vacancies,
 }
 import ./register { Register }
 
@@ -129,15 +130,16 @@ fn Draft.fallback_for(self, register: Register, home: Size, refused: Place) -> S
   claim @is_fallback(register, home, refused, result)
 
   free = next_in_line(register, home, @places.map(offer => is_free_after(offer, refused)))
-  if register.homes[home].adaptations.is_empty() or has_access_needs(register, free) { return free }
+  if register.homes[home].adaptations.is_empty() { return free }
 
-  // An adapted home isn't given away while a household that needs it may yet be left with nothing.
+  // An adapted home isn't given away while a greater need may yet be left with nothing.
   unsure = next_in_line(register, home, @places.map(offer => is_unsure_after(offer, refused)))
-  if has_access_needs(register, unsure) { unsure } else { free }
+  if need_rank(register, unsure) > need_rank(register, free) { unsure } else { free }
 }
 
-fn has_access_needs(register: Register, household: Size?) -> Bool {
-  household is some(position) and not register.entries[position].household.access_needs.is_empty()
+// Nobody at all ranks with those who have no access needs.
+fn need_rank(register: Register, household: Size?) -> Int {
+  household.map(position => register.entries[position].need_rank) else 0
 }
 
 fn Draft.add_fallbacks(edit self, register: Register) {

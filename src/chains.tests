@@ -93,7 +93,7 @@ test "an adapted home doesn't fall back past a household whose offer depends on 
   expect fallbacks(homes, households) == ["Roy", "Zed, Zed"]
 }
 
-test "a freed adapted home falls back to another chain only if nobody free needs it" {
+test "a freed adapted home falls back to another chain only if nobody free needs it as much" {
   homes = [
     vacant("A"),
     vacant("B"),

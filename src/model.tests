@@ -74,6 +74,37 @@ pub fn Trust.records(self) -> Records {
   Records { sharing: @sharing.rules(), max_spare_bedrooms: @max_spare_bedrooms, homes, households }
 }
 
+// A trust in which access alone decides who's eligible. Its occupied homes have more adaptations
+// than its vacant ones, so households in need often depend on moves, in several chains.
+pub data AdaptedTrust {
+  vacancies: [[Adaptation?; 2]; 3],
+  // Each has the one adaptation that its home lacks, if any, and then its household.
+  residents: [(Adaptation?, NeedsSketch); 6],
+  applicants: [NeedsSketch; 4],
+}
+
+data NeedsSketch { needs: [Adaptation; 2], count: Few, wait: Few }
+
+fn NeedsSketch.household(self, number: Int) -> Household {
+  needing(applicant("household {number}", 2020 - @wait), @needs[..@count])
+}
+
+pub fn AdaptedTrust.records(self) -> Records {
+  var homes = List<Home>(), households = List<Household>()
+  for sketch in @vacancies {
+    homes.push(adapted(vacant("home {homes.size}"), sketch.filter_map(adaptation => adaptation)))
+  }
+
+  for (lacking, sketch) in @residents {
+    home = adapted(occupied("home {homes.size}"), Adaptation.all.filter(other => other != lacking))
+    households.push(Household { ..sketch.household(households.size), lives_in: home.id })
+    homes.push(home)
+  }
+
+  for sketch in @applicants { households.push(sketch.household(households.size)) }
+  records_of(homes, households)
+}
+
 pub data Offer { chain: Int, home: Text, household: Text, fallback: Text? }
 
 const greatest_first: List<Adaptation> = [:hoist, :wheelchair, :level_shower, :sensory, :step_free]
@@ -83,7 +114,8 @@ fn need_order(household: Household) -> Text {
   greatest_first.map(need => if household.access_needs.has(need) { "a" } else { "b" }).join("")
 }
 
-fn first_choice(records: Records, home_id: Str, excluded: [Text]) -> Household? {
+// The eligible households that aren't excluded, in order of priority.
+fn queue_for(records: Records, home_id: Str, excluded: [Text]) -> List<Household> {
   home = records.homes.first_where(each_home => each_home.id == home_id) else panic("it's listed")
   eligible = records.households.filter(household => {
     needed = fewest_rooms(records.sharing, household.members)
@@ -94,7 +126,7 @@ fn first_choice(records: Records, home_id: Str, excluded: [Text]) -> Household? 
       and not excluded.has(household.id)
   })
 
-  eligible.sorted_by(household => (need_order(household), household.waiting_since)).first()
+  eligible.sorted_by(household => (need_order(household), household.waiting_since))
 }
 
 // Empty homes wait in a queue, and each freed home joins the back of it.
@@ -106,25 +138,27 @@ pub fn model_offers(records: Records) -> List<Offer> {
 
   while not empty.is_empty() {
     (chain, home) = empty.remove(0)
-    household = first_choice(records, home, offers.map(offer => offer.household)) else continue
+    queue = queue_for(records, home, offers.map(offer => offer.household))
+    household = queue.first() else continue
     offers.push(Offer { chain, home, household: household.id, fallback: none })
     if household.lives_in is some(freed) { empty.push((chain, freed)) }
   }
 
   direct = offers.filter(offer => records.homes.any(home => home.id == offer.home and home.vacant))
-  without_needs = records.households
-    .filter(household => household.access_needs.is_empty())
-    .map(household => household.id)
   for at in 0..offers.size {
     others = offers[at + 1..].filter(offer => offer.chain != offers[at].chain)
     excluded = offers[..at + 1].map(offer => offer.household) + others.map(offer => offer.household)
     answered = offers[..at + 1].filter(offer => offer.chain == offers[at].chain)
     sure = (direct + answered).map(offer => offer.household)
 
-    // The fallback is the first that's found of: free and in need, unsure and in need, and free.
-    choices = [excluded + without_needs, sure + without_needs, excluded]
-    offers[at].fallback =
-      choices.filter_map(ids => first_choice(records, offers[at].home, ids)?.id).first()
+    // A household in need comes from another chain if its need is greater than every free one's.
+    free = queue_for(records, offers[at].home, excluded)
+    in_greater_need = queue_for(records, offers[at].home, sure).filter(household => {
+      not household.access_needs.is_empty()
+        and free.all(other => need_order(household) < need_order(other))
+    })
+
+    offers[at].fallback = (in_greater_need + free).first()?.id
   }
 
   offers.sorted_by(offer => offer.chain)
@@ -147,6 +181,10 @@ fn planned_offers(records: Records) -> List<Offer> {
 }
 
 test "the plan matches the model" (trust: Trust) {
+  expect planned_offers(trust.records()) == model_offers(trust.records())
+}
+
+test "the plan matches the model where most homes are adapted" (trust: AdaptedTrust) {
   expect planned_offers(trust.records()) == model_offers(trust.records())
 }
 

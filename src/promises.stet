@@ -208,8 +208,8 @@ pub spec fn no_home_is_wasted(register: Register, chains: [Chain]) -> Bool {
   }
 }
 
-// The household is the first in line of those that need the home's adaptations and have no sure
-// offer, and a refusal at this link would leave none of them free.
+// The household is the first in line of those with no sure offer. It needs the home's adaptations,
+// and has a greater need than any that a refusal at this link would leave free.
 pub spec fn is_first_in_need(
   register: Register,
   chains: [Chain],
@@ -221,16 +221,16 @@ pub spec fn is_first_in_need(
   needs_adaptations_of(register, household, home)
     and not has_sure_offer(chains, household, chain, link)
     and every rival in 0..register.entries.size {
-      if may_have(register, rival, home)
-          and needs_adaptations_of(register, rival, home)
-          and not has_sure_offer(chains, rival, chain, link) {
-        is_committed(chains, rival, chain, link) and not is_ahead(register, rival, household)
+      if may_have(register, rival, home) and not has_sure_offer(chains, rival, chain, link) {
+        not is_ahead(register, rival, household)
+          and (is_committed(chains, rival, chain, link)
+            or has_greater_need(register, household, rival))
       }
     }
 }
 
 // A fallback is the first in line of the eligible households that a refusal would leave free. It
-// only comes from another chain to keep an adapted home for a household that needs it.
+// only comes from another chain to keep an adapted home for a greater need.
 pub spec fn fallbacks_are_next_in_line(register: Register, chains: [Chain]) -> Bool {
   every c, chain in chains {
     every at, link in chain.links {

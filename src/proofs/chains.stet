@@ -84,7 +84,9 @@ spec fn Draft.is_fallback(
           choice is some(fallback) and not is_ahead(register, other, fallback)
         })
           and if is_unsure_after(offer, refused) and needs_adaptations_of(register, other, home) {
-            choice is some(fallback) and needs_adaptations_of(register, fallback, home)
+            choice is some(fallback)
+              and needs_adaptations_of(register, fallback, home)
+              and not has_greater_need(register, other, fallback)
           }
       }
     }
@@ -101,10 +103,9 @@ spec fn Draft.is_first_in_need(
     and is_unsure_after(@places[household], refused)
     and needs_adaptations_of(register, household, home)
     and every other, offer in @places {
-      if may_have(register, other, home)
-          and needs_adaptations_of(register, other, home)
-          and is_unsure_after(offer, refused) {
-        not is_free_after(offer, refused) and not is_ahead(register, other, household)
+      if may_have(register, other, home) and is_unsure_after(offer, refused) {
+        not is_ahead(register, other, household)
+          and if is_free_after(offer, refused) { has_greater_need(register, household, other) }
       }
     }
 }
@@ -114,6 +115,7 @@ proof fn fallbacks_keep_promise(draft: Draft, register: Register) {
   require draft.places_match(), draft.places.size == register.entries.size
   require every at, chain in draft.chains { draft.has_fallbacks(register, at, chain.links.size) }
   claim promises.fallbacks_are_next_in_line(register, draft.chains)
+  claim promises.fallbacks_keep_to_greatest_need(register, draft.chains)
 }
 
 spec fn has_same_moves(a: [Chain], b: [Chain]) -> Bool {
