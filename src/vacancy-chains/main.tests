@@ -1,6 +1,7 @@
 // These tests run the real main on a simulated machine.
 import server/scenarios { CommandResult, run_command }
 import ../model { Trust, model_offers }
+import ../samples { adapted, applicant, needing, occupied, paying, records_of, resident, vacant }
 
 const example: Str = embed "../../examples/trust.json"
 
@@ -58,6 +59,40 @@ test "plan says when a home is left empty, or none is vacant" with scenarios {
       """
     expect plan_of(example.replace(`"vacant": true`, `"vacant": false`)).stdout
       == "Offers on 2027-01-06\n\nNo home is vacant.\n"
+  })
+}
+
+test "plan holds a hoist for a family whose own offer depends on another chain" with scenarios {
+  homes = [
+    vacant("A", cost: 900),
+    vacant("B", cost: 900),
+    adapted(occupied("C", cost: 500), [:hoist]),
+    adapted(occupied("D", cost: 500), [:hoist, :step_free]),
+  ]
+  zed = paying(applicant("Zed", 2022), 500)
+  households = [
+    paying(resident("Lee", "C", 2019), 900),
+    paying(resident("Kay", "D", 2020), 900),
+    paying(needing(applicant("Roy", 2021), [:hoist]), 500),
+    each(zed, needing(zed, [:step_free])),
+  ]
+  expected = """
+    Offers on 2027-01-06
+
+    Chain 1 houses 2 households
+    Home  Offered to  Moving from  Fallback
+    A     Lee         C            -
+    C     Roy         -            -
+
+    Chain 2 houses 2 households
+    Home  Offered to  Moving from  Fallback
+    B     Kay         D            -
+    D     Zed         -            Roy
+    Hold D until these are sure of their own offers: Roy
+
+    """
+  with_tool(() => {
+    expect plan_of(json.encode(records_of(homes, households))) == CommandResult { stdout: expected }
   })
 }
 
