@@ -10,7 +10,14 @@ import ./register { Register }
 
 // One move. `home` is a position in the register's homes, and households are positions in its
 // entries. `fallback` is who to ask if `household` says no, which cancels the chain's later links.
-pub data Link { home: Size, household: Size, fallback: Size? = none }
+pub data Link {
+  home: Size,
+  household: Size,
+  fallback: Size? = none,
+  // The households of greater need whose own offers depend on moves in other chains, in order of
+  // priority. The home is offered to nobody until those moves are going ahead.
+  held_for: List<Size> = [],
+}
 
 // The first link fills a vacancy, and each later one fills the home that the one before it frees.
 pub data Chain {
@@ -35,6 +42,7 @@ pub fn plan(register: Register) -> List<Chain> {
   claim every chain in result { promises.displaces_nobody(register, chain) }
   claim every chain in result { promises.offers_meet_needs(register, chain) }
   claim promises.adapted_homes_go_to_need(register, result)
+  claim promises.greater_need_is_sure_or_held(register, result)
   claim promises.fallbacks_keep_to_greatest_need(register, result)
   claim promises.offers_follow_priority(register, result)
   claim promises.no_home_is_wasted(register, result)

@@ -169,6 +169,21 @@ pub spec fn adapted_homes_go_to_need(register: Register, chains: [Chain]) -> Boo
   }
 }
 
+// A first offer only passes over an eligible household of greater need if that one has a sure
+// offer, or the home is held for it.
+pub spec fn greater_need_is_sure_or_held(register: Register, chains: [Chain]) -> Bool {
+  every c, chain in chains {
+    every at, link in chain.links {
+      every household in 0..register.entries.size {
+        if may_have(register, household, link.home)
+            and has_greater_need(register, household, link.household) {
+          has_sure_offer(chains, household, c, at) or link.held_for.has(household)
+        }
+      }
+    }
+  }
+}
+
 // A fallback only passes over an eligible household of greater need if that one has a sure offer.
 pub spec fn fallbacks_keep_to_greatest_need(register: Register, chains: [Chain]) -> Bool {
   every c, chain in chains {
