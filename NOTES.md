@@ -2,10 +2,6 @@
 
 ## Open questions
 SPEC.md is silent on these. Each says what the program does until the owner decides.
-- **Should an adapted home be held while a household that needs it waits on another chain?** No.
-  A household gets one first offer, so a second freed home can go to someone with no need of it. If
-  the first chain then breaks, the household in need has neither. Staff can avoid that by getting
-  every chain's answer at one link before they offer the next.
 - **Is there a least age for a partner?** No. Two members who name each other share a bedroom
   whatever their ages, so a child who is listed as a partner by mistake isn't caught.
 - **Are ids that look alike the same?** No. They're compared exactly, as names are, with their case,
@@ -19,7 +15,8 @@ SPEC.md is silent on these. Each says what the program does until the owner deci
    will still be living in.
 3. Every offer, first or fallback, meets the household's bedroom, access and affordability needs.
 4. An adapted home goes to an eligible household that needs it before any other, and to a greater
-   need before a lesser one.
+   need before a lesser one. It only passes over an eligible household of greater need if that
+   household has a sure offer of its own, or the plan holds the home for it.
 5. Nobody without an offer is passed over for a household of lower priority, and no home stays empty
    while an eligible household has no offer.
 6. Turning to a fallback cancels nobody else's move. It only takes a household from another chain

@@ -9,7 +9,9 @@ fn main() {
   trust = Register(Records.from_json(example), date)
   for chain in vacancy_chains.plan(trust) {
     for link in chain.links {
-      Console.print("{trust.homes[link.home].id}: {trust.entries[link.household].household.id}")
+      household = trust.entries[link.household].household
+      hold = if link.held_for.is_empty() { "" } else { " (held)" }
+      Console.print("{trust.homes[link.home].id}: {household.id}{hold}")
     }
   }
 }

@@ -1,10 +1,10 @@
 // Offers each vacant home, and then each home that those moves would free.
 part proofs/chains
 
-import ./priority { next_in_line }
+import ./priority { by_priority, is_eligible, next_in_line }
 import ./promises {
-  has_greater_need, home_at, is_ahead, is_connected, may_have, needs_adaptations_of,
-  start_at_vacancies,
+  has_greater_need, home_at, is_ahead, is_connected, is_in_priority_order, may_have,
+  needs_adaptations_of, start_at_vacancies,
 }
 import ./register { Register }
 
@@ -47,11 +47,13 @@ pub fn plan(register: Register) -> List<Chain> {
   claim promises.offers_follow_priority(register, result)
   claim promises.no_home_is_wasted(register, result)
   claim promises.fallbacks_are_next_in_line(register, result)
+  claim promises.holds_are_exact(register, result)
 
   var draft = first_offers(register)
-  draft.add_fallbacks(register)
+  draft.add_fallbacks_and_holds(register)
   proof promises.need_comes_first(register)
   proof fallbacks_keep_promise(draft, register)
+  proof holds_keep_promise(draft, register)
   draft.chains
 }
 
@@ -141,26 +143,61 @@ fn Draft.fallback_for(self, register: Register, home: Size, refused: Place) -> S
   if register.homes[home].adaptations.is_empty() { return free }
 
   // An adapted home isn't given away while a greater need may yet be left with nothing.
-  unsure = next_in_line(register, home, @places.map(offer => is_unsure_after(offer, refused)))
-  if need_rank(register, unsure) > need_rank(register, free) { unsure } else { free }
+  free_rank = free.map(position => register.entries[position].need_rank) else 0
+  is_in_greater_need = List.filled_by(@places.size, other => {
+    register.entries[other].need_rank > free_rank and is_unsure_after(@places[other], refused)
+  })
+
+  next_in_line(register, home, is_in_greater_need) else free
 }
 
-// Nobody at all ranks with those who have no access needs.
-fn need_rank(register: Register, household: Size?) -> Int {
-  household.map(position => register.entries[position].need_rank) else 0
+// Whether an offer depends on a move in some chain other than this one.
+fn is_waiting_elsewhere(offer: Place?, chain: Size) -> Bool {
+  offer is some(place) and place.chain != chain and place.link > 0
 }
 
-fn Draft.add_fallbacks(edit self, register: Register) {
+fn Draft.holds_for(self, register: Register, home: Size, offered: Size, chain: Size) -> List<Size> {
+  proved require home < register.homes.size and offered < register.entries.size
+  proved require @places.size == register.entries.size
+  claim @are_holds(register, home, offered, chain, result)
+
+  if register.homes[home].adaptations.is_empty() { return [] }
+
+  var waiting = List<Size>()
+  for position, entry in register.entries {
+    invariant every i, other in waiting {
+      other < position and every j in 0..i { waiting[j] < other }
+    }
+
+    invariant every other: Size {
+      waiting.has(other)
+        == (other < position and @is_held_for(register, home, offered, chain, other))
+    }
+
+    if entry.need_rank > register.entries[offered].need_rank
+        and is_waiting_elsewhere(@places[position], chain)
+        and is_eligible(register, entry, register.homes[home]) {
+      waiting.push(position)
+    }
+  }
+
+  by_priority(register, waiting)
+}
+
+fn Draft.add_fallbacks_and_holds(edit self, register: Register) {
   proved require @is_sound(register)
   claim @places == old @places and has_same_moves(@chains, old @chains)
   claim every at, chain in @chains { @has_fallbacks(register, at, chain.links.size) }
+  claim every at, chain in @chains { @has_holds(register, at, chain.links.size) }
 
   for chain in 0..@chains.size {
     for link in 0..@chains[chain].links.size {
-      invariant @has_fallbacks(register, chain, link)
+      invariant @has_fallbacks(register, chain, link) and @has_holds(register, chain, link)
 
-      @chains[chain].links[link].fallback =
-        @fallback_for(register, @chains[chain].links[link].home, Place { chain, link })
+      Link { home, household, .. } = @chains[chain].links[link]
+      fallback = @fallback_for(register, home, Place { chain, link })
+      held_for = @holds_for(register, home, household, chain)
+      @chains[chain].links[link] = Link { home, household, fallback, held_for }
     }
   }
 }

@@ -56,6 +56,14 @@ fn fallbacks(homes: [Home], households: [Household]) -> List<Text> {
   })
 }
 
+// Describes each held home, as in "D: Roy, Kim".
+fn holds(homes: [Home], households: [Household]) -> List<Text> {
+  links = plan(Register(records_of(homes, households), today())).flat_map(chain => chain.links)
+  links.filter(link => not link.held_for.is_empty()).map(link => {
+    "{homes[link.home].id}: {link.held_for.map(at => households[at].id).join(", ")}"
+  })
+}
+
 test "a fallback may come from later in the chain, but never from earlier" {
   homes = [vacant("A"), occupied("B")]
   households = [resident("Lee", "B", 2001), applicant("Kay", 2002)]
@@ -132,6 +140,7 @@ test "the only wheelchair home goes to a wheelchair user, ahead of a need for no
   ]
   expect moves(homes, households) == ["A: Wu", "B: Sam"]
   expect fallbacks(homes, households) == ["nobody", "nobody"]
+  expect holds(homes, households).is_empty()
 }
 
 test "one great need comes before several lesser ones, which only break a tie" {
@@ -160,4 +169,27 @@ test "an adapted home falls back to a greater need in another chain, ahead of a 
   ]
   expect moves(homes, households) == ["A: Kay", "B: Lee, C: Roy"]
   expect fallbacks(homes, households) == ["Roy", "nobody, nobody"]
+  expect holds(homes, households).is_empty()
+}
+
+test "nothing is held for a household whose offer depends on no move" {
+  homes = [adapted(vacant("A"), [:hoist]), adapted(vacant("B"), [:hoist])]
+  households = [needing(applicant("Roy", 2021), [:hoist]), applicant("Zed", 2022)]
+  expect moves(homes, households) == ["A: Roy", "B: Zed"]
+  expect fallbacks(homes, households) == ["nobody", "nobody"]
+  expect holds(homes, households).is_empty()
+}
+
+test "a home is held for each greater need in order of priority, and not for an equal one" {
+  homes = ["A", "B", "C", "D"].map(id => vacant(id))
+    + ["E", "F", "G", "H"].map(id => adapted(occupied(id), [:hoist, :sensory]))
+  households = ["E", "F", "G", "H"].map(home => resident("From {home}", home)) + [
+    needing(applicant("Sam", 2001), [:sensory]),
+    needing(applicant("Kim", 2022), [:hoist]),
+    needing(applicant("Roy", 2021), [:hoist]),
+    applicant("Zed", 2000),
+  ]
+  expect moves(homes, households)
+    == ["A: Zed", "B: From E, E: Roy", "C: From F, F: Kim", "D: From G, G: Sam"]
+  expect holds(homes, households) == ["G: Roy, Kim"]
 }

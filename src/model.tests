@@ -105,7 +105,7 @@ pub fn AdaptedTrust.records(self) -> Records {
   records_of(homes, households)
 }
 
-pub data Offer { chain: Int, home: Text, household: Text, fallback: Text? }
+pub data Offer { chain: Int, home: Text, household: Text, fallback: Text?, held_for: List<Text> }
 
 const greatest_first: List<Adaptation> = [:hoist, :wheelchair, :level_shower, :sensory, :step_free]
 
@@ -140,7 +140,7 @@ pub fn model_offers(records: Records) -> List<Offer> {
     (chain, home) = empty.remove(0)
     queue = queue_for(records, home, offers.map(offer => offer.household))
     household = queue.first() else continue
-    offers.push(Offer { chain, home, household: household.id, fallback: none })
+    offers.push(Offer { chain, home, household: household.id, fallback: none, held_for: [] })
     if household.lives_in is some(freed) { empty.push((chain, freed)) }
   }
 
@@ -159,6 +159,19 @@ pub fn model_offers(records: Records) -> List<Offer> {
     })
 
     offers[at].fallback = (in_greater_need + free).first()?.id
+
+    waiting = offers
+      .filter(
+        offer => offer.chain != offers[at].chain
+          and not direct.any(first => first.home == offer.home)
+      )
+      .map(offer => offer.household)
+    queue = queue_for(records, offers[at].home, [])
+    offered =
+      queue.first_where(other => other.id == offers[at].household) else panic("it's eligible")
+    offers[at].held_for = queue
+      .filter(other => need_order(other) < need_order(offered) and waiting.has(other.id))
+      .map(other => other.id)
   }
 
   offers.sorted_by(offer => offer.chain)
@@ -173,6 +186,7 @@ fn planned_offers(records: Records) -> List<Offer> {
         home: records.homes[link.home].id,
         household: records.households[link.household].id,
         fallback: link.fallback.map(at => records.households[at].id),
+        held_for: link.held_for.map(at => records.households[at].id),
       })
     }
   }

@@ -1,5 +1,5 @@
 // Who may be offered a home, and who comes first.
-import ./promises { is_ahead, may_have }
+import ./promises { is_ahead, is_in_priority_order, may_have }
 import ./records { Home }
 import ./register { Entry, Register }
 
@@ -48,4 +48,31 @@ pub fn next_in_line(register: Register, home: Size, is_available: [Bool]) -> Siz
   }
 
   best
+}
+
+// Puts entries in order of priority. They have to come in the order listed, since that breaks ties.
+pub fn by_priority(register: Register, households: [Size]) -> List<Size> {
+  proved require every i, household in households {
+    household < register.entries.size and every j in 0..i { households[j] < household }
+  }
+
+  claim every household: Size { result.has(household) == households.has(household) }
+  claim is_in_priority_order(register, result)
+
+  var line = copy households
+  line.sort_with((a, b) => outranks(register.entries[a], register.entries[b]))
+  prove every household in line { household < register.entries.size }
+  prove every i in 0..line.size {
+    every j in 0..i {
+      not outranks(register.entries[line[i]], register.entries[line[j]])
+    }
+  }
+
+  prove every i in 0..line.size {
+    every j in 0..i {
+      outranks(register.entries[line[j]], register.entries[line[i]]) or line[j] < line[i]
+    }
+  }
+
+  line
 }

@@ -43,6 +43,12 @@ pub spec fn is_ahead(register: Register, household: Int, rival: Int) -> Bool {
         or (a.waiting_since == b.waiting_since and household < rival)))
 }
 
+pub spec fn is_in_priority_order(register: Register, households: [Size]) -> Bool {
+  every i in 0..households.size {
+    every j in 0..i { is_ahead(register, households[j], households[i]) }
+  }
+}
+
 // The home that's on offer at a link, or just past the last link.
 pub spec fn home_at(chain: Chain, link: Int) -> Size? {
   if chain.links.get(link) is some(move) { move.home } else { chain.unfilled }
@@ -259,6 +265,27 @@ pub spec fn fallbacks_are_next_in_line(register: Register, chains: [Chain]) -> B
             link.fallback is some(fallback) and not is_ahead(register, household, fallback)
           }
         }
+    }
+  }
+}
+
+// Whether the household's first offer is in some chain but this one, at a link after the first.
+pub spec fn waits_on_another_chain(chains: [Chain], household: Int, chain: Int) -> Bool {
+  any c, other in chains {
+    any l, move in other.links { move.household == household and c != chain and l > 0 }
+  }
+}
+
+// A home is held for just the eligible households of greater need that wait on another chain.
+pub spec fn holds_are_exact(register: Register, chains: [Chain]) -> Bool {
+  every c, chain in chains {
+    every link in chain.links {
+      is_in_priority_order(register, link.held_for) and every household: Size {
+        link.held_for.has(household)
+          == (may_have(register, household, link.home)
+            and has_greater_need(register, household, link.household)
+            and waits_on_another_chain(chains, household, c))
+      }
     }
   }
 }

@@ -118,6 +118,52 @@ proof fn fallbacks_keep_promise(draft: Draft, register: Register) {
   claim promises.fallbacks_keep_to_greatest_need(register, draft.chains)
 }
 
+// The first `count` links of the chain have their holds.
+spec fn Draft.has_holds(self, register: Register, chain: Size, count: Int) -> Bool {
+  chain < @chains.size and every at, link in @chains[chain].links {
+    if at < count {
+      @are_holds(register, link.home, link.household, chain, link.held_for)
+    }
+  }
+}
+
+// The promises about a link's holds, in terms of `places`.
+spec fn Draft.are_holds(
+  self,
+  register: Register,
+  home: Size,
+  offered: Size,
+  chain: Size,
+  held_for: [Size],
+) -> Bool {
+  is_in_priority_order(register, held_for) and every other: Size {
+    held_for.has(other) == @is_held_for(register, home, offered, chain, other)
+  }
+}
+
+spec fn Draft.is_held_for(
+  self,
+  register: Register,
+  home: Size,
+  offered: Size,
+  chain: Size,
+  other: Size,
+) -> Bool {
+  may_have(register, other, home)
+    and has_greater_need(register, other, offered)
+    and other < @places.size
+    and is_waiting_elsewhere(@places[other], chain)
+}
+
+// A greater need was offered a home first. Either that offer is sure, or it waits on another chain.
+proof fn holds_keep_promise(draft: Draft, register: Register) {
+  require draft.places_match(), draft.places.size == register.entries.size
+  require draft.follows_priority(register)
+  require every at, chain in draft.chains { draft.has_holds(register, at, chain.links.size) }
+  claim promises.holds_are_exact(register, draft.chains)
+  claim promises.greater_need_is_sure_or_held(register, draft.chains)
+}
+
 spec fn has_same_moves(a: [Chain], b: [Chain]) -> Bool {
   a.size == b.size and every c, chain in a {
     chain.unfilled == b[c].unfilled

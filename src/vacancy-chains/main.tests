@@ -1,6 +1,6 @@
 // These tests run the real main on a simulated machine.
 import server/scenarios { CommandResult, run_command }
-import ../model { Trust, model_offers }
+import ../model { AdaptedTrust, Trust, model_offers }
 import ../samples { adapted, applicant, needing, occupied, paying, records_of, resident, vacant }
 
 const example: Str = embed "../../examples/trust.json"
@@ -112,6 +112,12 @@ fn expected_lines(records: Records) -> List<Text> {
       lines.push("{move.home} {move.household} {empty else "-"} {move.fallback else "-"}")
     }
 
+    for move in moves.filter(move => not move.held_for.is_empty()) {
+      lines.push(
+        "Hold {move.home} until these are sure of their own offers: {move.held_for.join(", ")}"
+      )
+    }
+
     if empty is some(home) {
       lines.push("{home} is left empty: no eligible household is without an offer.")
     }
@@ -120,8 +126,11 @@ fn expected_lines(records: Records) -> List<Text> {
   lines
 }
 
-test "plan prints the model's offers, from a generated trust's JSON" (trust: Trust) with scenarios {
-  records = trust.records()
+test "plan prints the model's offers, from a generated trust's JSON" (
+  trust: Trust,
+  adapted_trust: AdaptedTrust,
+) with scenarios {
+  records = each(trust.records(), adapted_trust.records())
   with_tool(() => {
     run = plan_of(json.encode(records))
     expect run.exit_code == 0 and run.stderr == ""

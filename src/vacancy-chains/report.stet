@@ -32,6 +32,10 @@ pub fn offers(register: Register, plan: [Chain]) -> Text {
   for index, chain in plan {
     text.add("\nChain {index + 1} houses {chain.links.size.with_noun("household", "households")}\n")
     if not chain.links.is_empty() { text.add(link_table(register, chain.links)) }
+    for link in chain.links {
+      if not link.held_for.is_empty() { text.add(hold_line(register, link)) }
+    }
+
     if chain.unfilled is some(home) {
       text.add(
         "{register.homes[home].id} is left empty: no eligible household is without an offer.\n"
@@ -55,4 +59,9 @@ fn link_table(register: Register, links: [Link]) -> Text {
   }
 
   unicode.format_table(rows, [])
+}
+
+fn hold_line(register: Register, link: Link) -> Text {
+  households = link.held_for.map(position => register.entries[position].household.id).join(", ")
+  "Hold {register.homes[link.home].id} until these are sure of their own offers: {households}\n"
 }
