@@ -2,6 +2,10 @@
 
 ## Open questions
 SPEC.md is silent on these. Each says what the program does until the owner decides.
+- **Should a hold last while the offer that it waits for is itself held?** README.md ends a hold once
+  the moves before that offer are going ahead, as the owner asked. But say G is held for Sam, whose
+  own offer F is held for Roy. If staff give G away and Roy's chain then breaks, planning again gives
+  F to Roy, and Sam has neither. Waiting for F's hold to end too avoids that, and can't go in a circle.
 - **Is there a least age for a partner?** No. Two members who name each other share a bedroom
   whatever their ages, so a child who is listed as a partner by mistake isn't caught.
 - **Are ids that look alike the same?** No. They're compared exactly, as names are, with their case,
@@ -23,6 +27,7 @@ SPEC.md is silent on these. Each says what the program does until the owner deci
    to keep rule 4, and the home that it was offered there then has to be offered again.
 7. Everyone has a bed, and nobody shares a bedroom against the trust's rules. A household's bedroom
    need is the fewest that allows this.
+8. Holds never wait on each other in a circle.
 
 ## Other rules
 - One mistake in the records refuses them all, and only the first is reported. An unknown or

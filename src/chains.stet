@@ -48,6 +48,7 @@ pub fn plan(register: Register) -> List<Chain> {
   claim promises.no_home_is_wasted(register, result)
   claim promises.fallbacks_are_next_in_line(register, result)
   claim promises.holds_are_exact(register, result)
+  claim promises.holds_wait_on_earlier_offers(result)
 
   var draft = first_offers(register)
   draft.add_fallbacks_and_holds(register)
@@ -106,7 +107,10 @@ fn Draft.new(register: Register) -> Draft {
 // Offers the home at the end of a chain, if there is one and anyone can have it.
 fn Draft.extend(edit self, register: Register, chain: Size) {
   proved require chain < @chains.size and @is_sound(register)
-  proved require every other in @chains { other.links.size <= @chains[chain].links.size + 1 }
+  proved require every at, other in @chains {
+    other.links.size <= @chains[chain].links.size + Int(at < chain)
+  }
+
   claim @is_sound(register) and @chains.size == old @chains.size
   claim if (old self).no_chain_outgrows_offers() { @no_chain_outgrows_offers() }
   claim every at, other in @chains { at == chain or other == (old @chains)[at] }

@@ -241,6 +241,19 @@ test "the moves can be carried out, and still can if any one goes to its fallbac
   }
 }
 
+test "staff who keep to the holds can make every offer in the end" (trust: AdaptedTrust) {
+  var unmade = planned_offers(trust.records())
+  while not unmade.is_empty() {
+    // An offer waits for those before it in its chain, and for each household that it's held for.
+    ready = List.filled_by(unmade.size, at => at).first_where(at => {
+      unmade[..at].all(earlier => earlier.chain != unmade[at].chain)
+        and unmade.all(other => not unmade[at].held_for.has(other.household))
+    })
+
+    _ = unmade.remove(ready else panic("the holds wait on each other"))
+  }
+}
+
 test "with one vacancy, planning again after a refusal gives the home to its fallback" (
   trust: Trust,
 ) {

@@ -289,3 +289,17 @@ pub spec fn holds_are_exact(register: Register, chains: [Chain]) -> Bool {
     }
   }
 }
+
+// A hold only waits on offers that come before its own link, in the order of links and then of
+// chains. So do the moves that those depend on, which leaves no way round in a circle.
+pub spec fn holds_wait_on_earlier_offers(chains: [Chain]) -> Bool {
+  every c, chain in chains {
+    every at, link in chain.links {
+      every d, other in chains {
+        every l, awaited in other.links {
+          if link.held_for.has(awaited.household) { l < at or (l == at and d < c) }
+        }
+      }
+    }
+  }
+}

@@ -29,11 +29,11 @@ spec fn Draft.places_match(self) -> Bool {
 }
 
 spec fn Draft.follows_priority(self, register: Register) -> Bool {
-  every chain in @chains {
+  every c, chain in @chains {
     every at, link in chain.links {
       may_have(register, link.household, link.home) and every other, offer in @places {
         if may_have(register, other, link.home) and is_ahead(register, other, link.household) {
-          offer is some(place) and place.link <= at
+          offer is some(place) and (place.link < at or (place.link == at and place.chain < c))
         }
       }
     }
@@ -161,6 +161,7 @@ proof fn holds_keep_promise(draft: Draft, register: Register) {
   require draft.follows_priority(register)
   require every at, chain in draft.chains { draft.has_holds(register, at, chain.links.size) }
   claim promises.holds_are_exact(register, draft.chains)
+  claim promises.holds_wait_on_earlier_offers(draft.chains)
   claim promises.greater_need_is_sure_or_held(register, draft.chains)
 }
 
