@@ -30,6 +30,14 @@ test "nothing may be listed twice" {
   expect with_members([adult("Di"), adult("Di")]) fails :repeated_member("Lee", "Di")
 }
 
+test "ids that differ only in their spaces or in the case of A to Z are listed twice" {
+  alder = vacant("4 Alder Close")
+  expect register_of([alder, vacant("4 Alder Close ")], []) fails :repeated_home("4 Alder Close ")
+  expect register_of([alder, vacant("4  alder close")], []) fails :repeated_home("4  alder close")
+  expect register_of([], [applicant("Kay"), applicant(" KAY")]) fails :repeated_household(" KAY")
+  expect register_of([vacant("1 1 High St"), vacant("11 High St")], []).homes.size == 2
+}
+
 test "a resident's home is listed, isn't vacant and isn't anyone else's" {
   lee = resident("Lee", "A")
   expect register_of([], [lee]) fails :unknown_home("Lee", "A")

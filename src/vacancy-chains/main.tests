@@ -147,6 +147,22 @@ test "a mistake in the records is reported, and no offers are printed" with scen
   })
 }
 
+// Expects both commands to refuse the records, and to print nothing else.
+fn expect_refusal(records: Records, message: Str) {
+  with_tool(() => {
+    for command in ["plan", "needs"] {
+      expect run_command("{command} - --on 2027-01-06", input: json.encode(records))
+        == refusal(message)
+    }
+  })
+}
+
+test "a vacancy that's typed again with a space at the end is refused" with scenarios {
+  homes = [vacant("4 Alder Close"), vacant("4 Alder Close ")]
+  records = records_of(homes, [applicant("Lee"), applicant("Kay")])
+  expect_refusal(records, "home 4 Alder Close  is listed twice")
+}
+
 test "a missing file or a bad date exits with 2" with scenarios {
   with_tool(() => {
     expect run_command("plan x --on 2027-01-06")
