@@ -14,14 +14,19 @@ pub spec fn are_consistent(records: Records, date: Date) -> Bool {
   }
 }
 
+// The ids have the same words, if A to Z count as a to z.
+pub spec fn are_alike(a: Name, b: Name) -> Bool {
+  a.lower_ascii().word_list() == b.lower_ascii().word_list()
+}
+
 pub spec fn have_distinct_ids(homes: [Home]) -> Bool {
   every i in 0..homes.size {
-    every j in 0..i { homes[i].id != homes[j].id }
+    every j in 0..i { not are_alike(homes[i].id, homes[j].id) }
   }
 }
 
 pub spec fn are_separate(a: Household, b: Household) -> Bool {
-  a.id != b.id and (a.lives_in is none or a.lives_in != b.lives_in)
+  not are_alike(a.id, b.id) and (a.lives_in is none or a.lives_in != b.lives_in)
 }
 
 pub spec fn is_well_formed(household: Household, homes: [Home], date: Date) -> Bool {

@@ -38,6 +38,48 @@ test "ids that differ only in their spaces or in the case of A to Z are listed t
   expect register_of([vacant("1 1 High St"), vacant("11 High St")], []).homes.size == 2
 }
 
+// A way in which two typings of an id may differ, at one point.
+table Slip     | first: Str | second: Str {
+  same         | "1"        | "1"
+  capital_a    | "A"        | "a"
+  capital_z    | "z"        | "Z"
+  more_spaces  | " "        | "   "
+  added_space  | ""         | " "
+  lost_space   | " "        | ""
+  other_letter | "a"        | "b"
+  accent       | "É"        | "é"
+  no_break     | "\u{a0}"   | " "
+}
+
+// Reads an id a character at a time.
+fn plain_spelling(id: Str) -> Text {
+  var spelling = "", is_after_space = false
+  for char in id.chars {
+    if char != ' ' {
+      if is_after_space and not spelling.is_empty() { spelling.push(' ') }
+      spelling.push_char(char.lower_ascii())
+    }
+
+    is_after_space = char == ' '
+  }
+
+  spelling
+}
+
+test "two ids are refused just if they're spelled alike" (before: [Slip?; 2], after: [Slip?; 2]) {
+  slips = before.filter_map(slip => slip) + [Slip.same] + after.filter_map(slip => slip)
+  first = slips.map(slip => slip.first).join("")
+  second = slips.map(slip => slip.second).join("")
+  homes = [vacant(first), vacant("Other"), occupied(second)]
+  households = [applicant(first), applicant("Other"), applicant(second)]
+  if plain_spelling(first) == plain_spelling(second) {
+    expect register_of(homes, []) fails :repeated_home(_)
+    expect register_of([], households) fails :repeated_household(_)
+  } else {
+    expect register_of(homes, households).homes[2].id == second
+  }
+}
+
 test "a resident's home is listed, isn't vacant and isn't anyone else's" {
   lee = resident("Lee", "A")
   expect register_of([], [lee]) fails :unknown_home("Lee", "A")
