@@ -8,9 +8,6 @@ SPEC.md is silent on these. Each says what the program does until the owner deci
   F to Roy, and Sam has neither. Waiting for F's hold to end too avoids that, and can't go in a circle.
 - **Is there a least age for a partner?** No. Two members who name each other share a bedroom
   whatever their ages, so a child who is listed as a partner by mistake isn't caught.
-- **Are ids that look alike the same?** No. They're compared exactly, as names are, with their case,
-  spaces and encoding of accents. So a vacancy entered twice, once with a space at the end, is
-  offered to two households. The alternative is to refuse such a pair.
 - **Is there an earliest date?** No. A waiting date of 1920, typed for 2020, is the longest wait.
 
 ## Rules that always hold
@@ -32,7 +29,8 @@ SPEC.md is silent on these. Each says what the program does until the owner deci
 ## Other rules
 - One mistake in the records refuses them all, and only the first is reported. An unknown or
   repeated field is a mistake, and so is a `lives_in` or `declined` home that isn't listed.
-- Members of a household need different names.
+- Members of a household need different names, which are compared exactly.
+- Of two ids that are alike, the refusal names the later one, as it was typed.
 - A home can't be vacant and lived in, or be lived in by two listed households.
 - A birth or waiting date after the plan's date is refused as a slip. To count an expected baby,
   give it the plan's date.

@@ -107,12 +107,12 @@ pub fn Register.new(records: Records, date: Date) -> Register fails Problem {
   }
 
   home_positions = index_by_id(records.homes)
-  var entries = List<Entry>(), household_ids = Set<Name>(), occupied = Set<Size>()
+  var entries = List<Entry>(), household_keys = Set<IdKey>(), occupied = Set<Size>()
   for position, household in records.households {
     invariant entries.size == position
     invariant every i, entry in entries { identical(entry.household, records.households[i]) }
     invariant every entry in entries {
-      household_ids.has(entry.household.id)
+      household_keys.has(key_of(entry.household.id))
         and entry.is_located_in(records.homes)
         and if entry.current_home is some(home) { occupied.has(home) }
     }
@@ -121,16 +121,17 @@ pub fn Register.new(records: Records, date: Date) -> Register fails Problem {
       every j in 0..i { are_separate(records.households[i], records.households[j]) }
     }
 
-    invariant every id in household_ids {
-      any entry in entries { entry.household.id == id }
+    invariant every key in household_keys {
+      any entry in entries { key_of(entry.household.id) == key }
     }
 
     invariant every home in occupied {
       any entry in entries { entry.current_home == home }
     }
 
-    if household_ids.has(household.id) { fail Problem.repeated_household(household.id) }
-    household_ids.add(household.id)
+    key = key_of(household.id)
+    if household_keys.has(key) { fail Problem.repeated_household(household.id) }
+    household_keys.add(key)
     check_household(household, home_positions, date)
 
     var current_home: Size? = none
@@ -150,6 +151,15 @@ pub fn Register.new(records: Records, date: Date) -> Register fails Problem {
   Register { date, max_spare_bedrooms: records.max_spare_bedrooms, homes: records.homes, entries }
 }
 
+// What two ids have in common if one is the other typed again: their words, in lower case.
+type IdKey = List<Text>
+
+fn key_of(id: Name) -> IdKey {
+  claim result == id.lower_ascii().word_list()
+
+  id.lower_ascii().words().map(word => copy word)
+}
+
 fn index_by_id(homes: [Home]) -> Map<Name, Size> {
   claim succeeds == have_distinct_ids(homes)
   claim if succeeds {
@@ -160,12 +170,19 @@ fn index_by_id(homes: [Home]) -> Map<Name, Size> {
     every at, home in homes { result.get(home.id) == at }
   }
 
-  var positions = Map<Name, Size>()
+  var positions = Map<Name, Size>(), keys = Set<IdKey>()
   for position, home in homes {
     invariant every id, at in positions { at < position and homes[at].id == id }
     invariant every at in 0..position { positions.get(homes[at].id) == at }
+    invariant have_distinct_ids(homes[..position])
+    invariant every at in 0..position { keys.has(key_of(homes[at].id)) }
+    invariant every key in keys {
+      any at in 0..position { key_of(homes[at].id) == key }
+    }
 
-    if positions.has(home.id) { fail Problem.repeated_home(home.id) }
+    key = key_of(home.id)
+    if keys.has(key) { fail Problem.repeated_home(home.id) }
+    keys.add(key)
     positions[home.id] = position
   }
 

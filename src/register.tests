@@ -125,9 +125,11 @@ test "a partner can't be shared, or be in another household" {
   expect register_of([], [lee, kay]) fails :unmatched_partner("Lee", "Di")
 }
 
-test "ids and names that differ only in case are different" {
-  register = register_of([vacant("A"), vacant("a")], [applicant("Lee"), applicant("lee")])
-  expect register.homes.size == 2 and register.entries.size == 2
+test "lives_in is matched exactly, and so are members' names" {
+  expect register_of([occupied("A")], [resident("Lee", each("a", "A "))]) fails :unknown_home(
+    "Lee",
+    _,
+  )
   expect with_members([adult("Di"), adult("di")]).entries[0].bedrooms.size == 2
 }
 
