@@ -1,4 +1,5 @@
 // These tests run the real main on a simulated machine.
+import vacancy_chains { Household, Person }
 import server/scenarios { CommandResult, run_command }
 import ../model { AdaptedTrust, Trust, model_offers }
 import ../samples { adapted, applicant, needing, occupied, paying, records_of, resident, vacant }
@@ -161,6 +162,16 @@ test "a vacancy that's typed again with a space at the end is refused" with scen
   homes = [vacant("4 Alder Close"), vacant("4 Alder Close ")]
   records = records_of(homes, [applicant("Lee"), applicant("Kay")])
   expect_refusal(records, "home 4 Alder Close  is listed twice")
+}
+
+test "a partner is refused until their sixteenth birthday" with scenarios {
+  al = Person { name: "Al", born: samples.date("1980-05-01"), partner: "Bo" }
+  bo = Person { name: "Bo", born: samples.date("2011-01-07"), partner: "Al" }
+  kay = Household { ..applicant("Kay"), members: [al, bo] }
+  expect_refusal(records_of([], [kay]), "in household Kay, Bo has a partner but is under 16")
+
+  of_age = Household { ..kay, members: [al, Person { ..bo, born: samples.date("2011-01-06") }] }
+  expect Register(records_of([], [of_age]), samples.today()).entries[0].bedrooms.size == 1
 }
 
 test "a missing file or a bad date exits with 2" with scenarios {
