@@ -2,7 +2,7 @@
 import time { Date }
 import ./bedrooms { Name, Person }
 import ./records { Home, Household, Records }
-import ./sharing_promises { are_partners }
+import ./sharing_promises { are_partners, is_under }
 
 pub spec fn are_consistent(records: Records, date: Date) -> Bool {
   have_distinct_ids(records.homes) and every i, household in records.households {
@@ -39,13 +39,15 @@ pub spec fn is_listed(id: Name, homes: [Home]) -> Bool {
   any home in homes { home.id == id }
 }
 
-// They've all been born, their names differ, and each one's partner is another of them.
+// They've all been born, and their names differ. Anyone with a partner is at least 16, and that
+// partner is another of them.
 pub spec fn are_a_family(members: [Person], date: Date) -> Bool {
   every i, person in members {
     person.born <= date
       and (every j in 0..i { members[j].name != person.name })
       and if person.partner is not none {
-        any j, other in members { j != i and are_partners(person, other) }
+        not is_under(16, person.born, date)
+          and any j, other in members { j != i and are_partners(person, other) }
       }
   }
 }

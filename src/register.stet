@@ -5,7 +5,7 @@ import ./records { Home, Household, Records, SpareBedrooms, rank_of }
 import ./records_promises {
   are_a_family, are_consistent, are_separate, have_distinct_ids, is_listed, is_well_formed,
 }
-import ./sharing_promises { are_partners, is_best_arrangement }
+import ./sharing_promises { are_partners, is_best_arrangement, is_under, keeps_children_apart }
 
 // A household on the waiting list.
 pub data Entry {
@@ -103,6 +103,13 @@ pub fn Register.new(records: Records, date: Date) -> Register fails Problem {
   claim if succeeds {
     every entry in result.entries {
       is_best_arrangement(records.sharing, entry.bedrooms, entry.household.members, date)
+    }
+  }
+
+  // Whatever the records say, a child isn't put in an adult's bedroom.
+  claim if succeeds {
+    every entry in result.entries {
+      every room in entry.bedrooms { keeps_children_apart(records.sharing, room, date) }
     }
   }
 

@@ -77,3 +77,11 @@ pub spec fn is_best_arrangement(
     if is_arrangement(rules, other, people, on) { rooms.size <= other.size }
   }
 }
+
+// Nobody under 16 shares the room with someone who's past both of the trust's age limits.
+pub spec fn keeps_children_apart(rules: SharingRules, room: Bedroom, on: Date) -> Bool {
+  :shared(a, b) = room else return true
+  if is_under(16, a.born, on) or is_under(16, b.born, on) {
+    are_both_under(max(rules.any_sex_under, rules.same_sex_under), a, b, on)
+  }
+}
