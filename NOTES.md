@@ -6,8 +6,6 @@ SPEC.md is silent on these. Each says what the program does until the owner deci
   the moves before that offer are going ahead, as the owner asked. But say G is held for Sam, whose
   own offer F is held for Roy. If staff give G away and Roy's chain then breaks, planning again gives
   F to Roy, and Sam has neither. Waiting for F's hold to end too avoids that, and can't go in a circle.
-- **Is there a least age for a partner?** No. Two members who name each other share a bedroom
-  whatever their ages, so a child who is listed as a partner by mistake isn't caught.
 - **Is there an earliest date?** No. A waiting date of 1920, typed for 2020, is the longest wait.
 
 ## Rules that always hold

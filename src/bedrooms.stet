@@ -40,7 +40,7 @@ fn is_name(text: Str) -> Bool {
 }
 
 // Someone born on 29 February is a year older on 1 March, in a year that has no such day.
-fn age(born: Date, on: Date) -> Int {
+internal fn age(born: Date, on: Date) -> Int {
   claim is_under(result + 1, born, on) and not is_under(result, born, on)
 
   has_had_birthday = on.month > born.month or (on.month == born.month and on.day >= born.day)

@@ -2,7 +2,7 @@
 import ./chains { plan }
 import ./records { Adaptation, Home, Household, Money, Records }
 import ./register { Register }
-import ./samples { adapted, applicant, needing, occupied, records_of, today, vacant }
+import ./samples { adapted, applicant, date, needing, occupied, records_of, today, vacant }
 import ./sharing_model { PersonSketch, RulesSketch, family, fewest_rooms }
 
 // Each has few values, so that households often compete and tie.
@@ -45,9 +45,16 @@ fn HomeSketch.home(self, number: Int) -> Home {
 
 fn HouseholdSketch.household(self, number: Int) -> Household {
   household = applicant("household {number}", 2020 - @wait)
+
+  // A younger partner would be refused, so one turns 16 today.
+  var members = family(@people[..@size])
+  for edit person in members {
+    if person.partner is not none { person.born = min(person.born, date("2011-01-06")) }
+  }
+
   Household {
     ..needing(household, adaptations(@access)),
-    members: family(@people[..@size]),
+    members,
     max_monthly_cost: Money.units((@limit + 1) * 100 - 1),
     declined: if @declined is some(home) { Set.of(["home {home}"]) } else { Set() },
   }

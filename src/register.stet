@@ -1,11 +1,13 @@
 // The staff's records, once they've been checked and each household's needs have been worked out.
 import time { Date }
-import ./bedrooms { Bedroom, Name }
+import ./bedrooms { Bedroom, Name, age }
 import ./records { Home, Household, Records, SpareBedrooms, rank_of }
 import ./records_promises {
   are_a_family, are_consistent, are_separate, have_distinct_ids, is_listed, is_well_formed,
 }
 import ./sharing_promises { are_partners, is_best_arrangement, is_under, keeps_children_apart }
+
+const least_partner_age = 16
 
 // A household on the waiting list.
 pub data Entry {
@@ -53,6 +55,7 @@ pub type Problem =
   | unmatched_partner(household: Name, person: Name)
   | not_yet_born(household: Name, person: Name)
   | not_yet_waiting(household: Name)
+  | underage_partner(household: Name, person: Name)
 
 pub Problem is Shown {
   fn text(self) -> Text {
@@ -72,6 +75,8 @@ pub Problem is Shown {
         "in household {household}, {person} is born after the date of the plan"
       :not_yet_waiting(household) =>
         "household {household} starts waiting after the date of the plan"
+      :underage_partner(household, person) =>
+        "in household {household}, {person} has a partner but is under {least_partner_age}"
     }
   }
 }
@@ -232,6 +237,13 @@ fn check_household(household: Household, home_positions: Map<Name, Size>, date: 
     is_mutual = partners.get(partner) is some(some(named)) and named == person.name
     if partner == person.name or not is_mutual {
       fail Problem.unmatched_partner(household.id, person.name)
+    }
+  }
+
+  // Partners share a bedroom, so this slip would put a child in an adult's.
+  for person in household.members {
+    if person.partner is not none and age(person.born, date) < least_partner_age {
+      fail Problem.underage_partner(household.id, person.name)
     }
   }
 }

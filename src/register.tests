@@ -114,6 +114,14 @@ test "dates may be as late as the day of the plan, and no later" {
   expect register_of([], [applicant("Lee", since: 2028)]) fails :not_yet_waiting("Lee")
 }
 
+test "a partner who was born on 29 February is 16 on that day, and not the day before" {
+  di = Person { ..adult("Di"), partner: "Ed" }
+  ed = Person { name: "Ed", born: date("2012-02-29"), partner: "Di" }
+  couple = records_of([], [Household { ..applicant("Lee"), members: [ed, di] }])
+  expect Register(couple, date("2028-02-28")) fails :underage_partner("Lee", "Ed")
+  expect Register(couple, date("2028-02-29")).entries[0].bedrooms.size == 1
+}
+
 test "a partner can't be shared, or be in another household" {
   di = Person { ..adult("Di"), partner: "Ed" }
   ed = Person { ..adult("Ed"), partner: "Di" }
@@ -145,4 +153,5 @@ test message {
   :unmatched_partner("Lee", "Di")   => "in household Lee, Di's partner must be another member who names Di too"
   :not_yet_born("Lee", "Jo")        => "in household Lee, Jo is born after the date of the plan"
   :not_yet_waiting("Lee")           => "household Lee starts waiting after the date of the plan"
+  :underage_partner("Lee", "Jo")    => "in household Lee, Jo has a partner but is under 16"
 }
