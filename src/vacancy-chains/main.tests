@@ -174,6 +174,24 @@ test "a partner is refused until their sixteenth birthday" with scenarios {
   expect Register(records_of([], [of_age]), samples.today()).entries[0].bedrooms.size == 1
 }
 
+test "a waiting date before the oldest member's birth is refused" with scenarios {
+  bo = Person { name: "Bo", born: samples.date("1985-01-01") }
+  al = Person { name: "Al", born: samples.date("1980-05-01") }
+  kay = Household {
+    ..applicant("Kay"),
+    members: [bo, al],
+    waiting_since: samples.date("1980-04-30"),
+  }
+
+  expect_refusal(
+    records_of([], [kay]),
+    "household Kay starts waiting before its oldest member was born",
+  )
+
+  since_birth = Household { ..kay, waiting_since: al.born }
+  expect Register(records_of([], [since_birth]), samples.today()).entries.size == 1
+}
+
 test "a missing file or a bad date exits with 2" with scenarios {
   with_tool(() => {
     expect run_command("plan x --on 2027-01-06")
