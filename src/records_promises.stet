@@ -30,9 +30,14 @@ pub spec fn are_separate(a: Household, b: Household) -> Bool {
 }
 
 pub spec fn is_well_formed(household: Household, homes: [Home], date: Date) -> Bool {
-  household.waiting_since <= date
+  has_possible_wait(household, date)
     and (every id in household.declined { is_listed(id, homes) })
     and are_a_family(household.members, date)
+}
+
+// Its wait has begun, and is no longer than the life of one of its members.
+pub spec fn has_possible_wait(household: Household, date: Date) -> Bool {
+  any person in household.members { person.born <= household.waiting_since <= date }
 }
 
 pub spec fn is_listed(id: Name, homes: [Home]) -> Bool {

@@ -3,7 +3,8 @@ import time { Date }
 import ./bedrooms { Bedroom, Name, age }
 import ./records { Home, Household, Records, SpareBedrooms, rank_of }
 import ./records_promises {
-  are_a_family, are_consistent, are_separate, have_distinct_ids, is_listed, is_well_formed,
+  are_a_family, are_consistent, are_separate, has_possible_wait, have_distinct_ids, is_listed,
+  is_well_formed,
 }
 import ./sharing_promises { are_partners, is_best_arrangement, is_under, keeps_children_apart }
 
@@ -203,7 +204,7 @@ fn index_by_id(homes: [Home]) -> Map<Name, Size> {
 
 fn check_household(household: Household, home_positions: Map<Name, Size>, date: Date) {
   claim succeeds
-    == (household.waiting_since <= date
+    == (has_possible_wait(household, date)
       and (every id in household.declined { home_positions.has(id) })
       and are_a_family(household.members, date))
 
