@@ -6,7 +6,6 @@ SPEC.md is silent on these. Each says what the program does until the owner deci
   the moves before that offer are going ahead, as the owner asked. But say G is held for Sam, whose
   own offer F is held for Roy. If staff give G away and Roy's chain then breaks, planning again gives
   F to Roy, and Sam has neither. Waiting for F's hold to end too avoids that, and can't go in a circle.
-- **Is there an earliest date?** No. A waiting date of 1920, typed for 2020, is the longest wait.
 
 ## Rules that always hold
 1. No home goes to two households, and no household is given two homes.
@@ -23,6 +22,7 @@ SPEC.md is silent on these. Each says what the program does until the owner deci
 7. Everyone has a bed, and nobody shares a bedroom against the trust's rules. A household's bedroom
    need is the fewest that allows this.
 8. Holds never wait on each other in a circle.
+9. Records are refused for the mistakes that README.md and this page list, and for no others.
 
 ## Other rules
 - One mistake in the records refuses them all, and only the first is reported. An unknown or

@@ -52,9 +52,11 @@ fn HouseholdSketch.household(self, number: Int) -> Household {
     if person.partner is not none { person.born = min(person.born, date("2011-01-06")) }
   }
 
+  first_born = members.map(person => person.born).min() else panic("it has a member")
   Household {
     ..needing(household, adaptations(@access)),
     members,
+    waiting_since: max(household.waiting_since, first_born),  // An earlier date would be refused.
     max_monthly_cost: Money.units((@limit + 1) * 100 - 1),
     declined: if @declined is some(home) { Set.of(["home {home}"]) } else { Set() },
   }

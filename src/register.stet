@@ -57,6 +57,7 @@ pub type Problem =
   | not_yet_born(household: Name, person: Name)
   | not_yet_waiting(household: Name)
   | underage_partner(household: Name, person: Name)
+  | waiting_before_birth(household: Name)
 
 pub Problem is Shown {
   fn text(self) -> Text {
@@ -78,6 +79,8 @@ pub Problem is Shown {
         "household {household} starts waiting after the date of the plan"
       :underage_partner(household, person) =>
         "in household {household}, {person} has a partner but is under {least_partner_age}"
+      :waiting_before_birth(household) =>
+        "household {household} starts waiting before its oldest member was born"
     }
   }
 }
@@ -246,5 +249,10 @@ fn check_household(household: Household, home_positions: Map<Name, Size>, date: 
     if person.partner is not none and age(person.born, date) < least_partner_age {
       fail Problem.underage_partner(household.id, person.name)
     }
+  }
+
+  // A slip such as 1920 for 2020 would otherwise go to the head of the list.
+  if household.members.all(person => household.waiting_since < person.born) {
+    fail Problem.waiting_before_birth(household.id)
   }
 }

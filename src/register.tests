@@ -154,4 +154,5 @@ test message {
   :not_yet_born("Lee", "Jo")        => "in household Lee, Jo is born after the date of the plan"
   :not_yet_waiting("Lee")           => "household Lee starts waiting after the date of the plan"
   :underage_partner("Lee", "Jo")    => "in household Lee, Jo has a partner but is under 16"
+  :waiting_before_birth("Lee")      => "household Lee starts waiting before its oldest member was born"
 }

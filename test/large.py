@@ -11,7 +11,7 @@ size = int(sys.argv[1]) if len(sys.argv) > 1 else 5000
 
 def household(name, days_waited, **fields):
     since = datetime.date(2027, 1, 6) - datetime.timedelta(days=days_waited)
-    members = [{"name": "Kim", "born": "1990-05-01"}]
+    members = [{"name": "Kim", "born": str(min(since, datetime.date(1990, 5, 1)))}]
     return {"id": name, "members": members, "waiting_since": str(since), "max_monthly_cost": 900, **fields}
 
 
