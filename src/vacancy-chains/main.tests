@@ -97,6 +97,26 @@ test "plan holds a hoist for a family whose own offer depends on another chain" 
   })
 }
 
+test "a chain's holds come in the order of its links, and before its empty home" with scenarios {
+  homes = [vacant("A"), vacant("B"), occupied("F")]
+    + ["C", "D", "E"].map(id => adapted(occupied(id), [:hoist]))
+  households = [
+    resident("Lee", "C", 2001),
+    resident("Kay", "E", 2002),
+    resident("Val", "D", 2003),
+    resident("Zed", "F", 2004),
+    needing(applicant("Roy", 2005), [:hoist]),
+  ]
+  with_tool(() => {
+    expect plan_of(json.encode(records_of(homes, households))).stdout.lines().last_items(4) == [
+      "D     Zed         F            Roy",
+      "Hold E until these are sure of their own offers: Roy",
+      "Hold D until these are sure of their own offers: Roy",
+      "F is left empty: no eligible household is without an offer.",
+    ]
+  })
+}
+
 // The lines that `plan` should print, from the model's offers, with one space between columns.
 fn expected_lines(records: Records) -> List<Text> {
   offers = model_offers(records)
