@@ -1,11 +1,11 @@
 # Notes
 
 ## Open questions
-SPEC.md is silent on these. Each says what the program does until the owner decides.
-- **Should a hold last while the offer that it waits for is itself held?** README.md ends a hold once
-  the moves before that offer are going ahead, as the owner asked. But say G is held for Sam, whose
-  own offer F is held for Roy. If staff give G away and Roy's chain then breaks, planning again gives
-  F to Roy, and Sam has neither. Waiting for F's hold to end too avoids that, and can't go in a circle.
+- **Should a hold last while the offer that it waits for is itself held?** README.md ends a hold
+  once the moves before that offer are going ahead, as the owner asked. But say G is held for Sam,
+  whose own offer F is held for Roy. If staff give G away and Roy's chain then breaks, planning
+  again gives F to Roy, and Sam has neither. Waiting for F's hold to end too would avoid that, and
+  can't go in a circle.
 
 ## Rules that always hold
 1. No home goes to two households, and no household is given two homes.

@@ -61,6 +61,8 @@ pub fn by_priority(register: Register, households: [Size]) -> List<Size> {
 
   var line = copy households
   line.sort_with((a, b) => outranks(register.entries[a], register.entries[b]))
+
+  // Nobody outranks anyone before them, and the sort is stable, so ties stay in the order listed.
   prove every household in line { household < register.entries.size }
   prove every i in 0..line.size {
     every j in 0..i {
