@@ -1,11 +1,12 @@
 # Notes
 
 ## Open questions
-- **Should a hold last while the offer that it waits for is itself held?** README.md ends a hold
-  once the moves before that offer are going ahead, as the owner asked. But say G is held for Sam,
-  whose own offer F is held for Roy. If staff give G away and Roy's chain then breaks, planning
-  again gives F to Roy, and Sam has neither. Waiting for F's hold to end too would avoid that, and
-  can't go in a circle.
+- **Should an offer come back if a later withdrawal makes room for the greater need?** Offers are
+  withdrawn for greater need one at a time, as the owner asked, and none is restored. Say Zed has
+  accepted A, Kay is offered B, Roy needs a hoist and could have either, and Sam needs a wheelchair
+  and could only have A. B is withdrawn for Roy, and then A for Sam. But A's turn is first, so Roy
+  gets it, and B is offered afresh, perhaps to Kay. Her reason is still given as `greater need`,
+  though it's no longer true in the end.
 
 ## Rules that always hold
 1. No home goes to two households, and no household is given two homes.
@@ -14,19 +15,29 @@
 3. Every offer, first or fallback, meets the household's bedroom, access and affordability needs.
 4. An adapted home goes to an eligible household that needs it before any other, and to a greater
    need before a lesser one. It only passes over an eligible household of greater need if that
-   household has a sure offer of its own, or the plan holds the home for it.
-5. Nobody without an offer is passed over for a household of lower priority, and no home stays empty
-   while an eligible household has no offer.
+   household has a sure offer of its own, or has one earlier in the same chain, or the plan holds
+   the home for it. A recorded offer only stands if every such household has a sure offer.
+5. Nobody without an offer is passed over for a household of lower priority, unless that one has a
+   standing offer of the home. No home stays empty while an eligible household has no offer.
 6. Turning to a fallback cancels nobody else's move. It only takes a household from another chain
    to keep rule 4, and the home that it was offered there then has to be offered again.
 7. Everyone has a bed, and nobody shares a bedroom against the trust's rules. A household's bedroom
    need is the fewest that allows this.
-8. Holds never wait on each other in a circle.
+8. Holds never wait on each other in a circle. A hold lasts while the offer that it waits for is held.
 9. Records are refused for the mistakes that README.md and this page list, and for no others.
+10. Every recorded offer is either in the plan as recorded, or listed as withdrawn with its reason.
+11. When nothing is listed as withdrawn, recording an offer that `next` asks for, or a yes to a
+    standing one, withdraws nothing and changes no first offer.
 
 ## Other rules
 - One mistake in the records refuses them all, and only the first is reported. An unknown or
   repeated field is a mistake, and so is a `lives_in` or `declined` home that isn't listed.
+- `"accepted": false` means that there's no answer yet. It isn't a no.
+- Two offers of one home are a mistake even if one of them would be withdrawn. An offer of a home
+  that the household has declined, or lives in, is no mistake, and is withdrawn.
+- Of the offers that could be withdrawn for greater need, "the first in the plan" is the first that
+  `plan` would print: by chain, and then by link.
+- A home that's withdrawn from a household may go to it again in the same plan, as a new offer.
 - Members of a household need different names, which are compared exactly.
 - Of two ids that are alike, the refusal names the later one, as it was typed.
 - A home can't be vacant and lived in, or be lived in by two listed households.
