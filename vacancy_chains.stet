@@ -12,6 +12,7 @@ import ./src/register
 pub type Records = records.Records
 pub type Home = records.Home
 pub type Household = records.Household
+pub type RecordedOffer = records.RecordedOffer
 pub type Adaptation = records.Adaptation
 pub type Person = bedrooms.Person
 pub type Sex = bedrooms.Sex

@@ -34,6 +34,9 @@ pub data Home {
   vacant: Bool = false,
 }
 
+// An offer that staff have made. It has no answer yet unless it's accepted.
+pub data RecordedOffer { home: Name, accepted: Bool = false }
+
 // A household that wants a home. It's a resident if it already has one of the trust's.
 pub data Household {
   id: Name,
@@ -43,6 +46,7 @@ pub data Household {
   access_needs: Set<Adaptation> = Set(),
   lives_in: Name? = none,
   declined: Set<Name> = Set(),  // The homes that it has turned down.
+  offer: RecordedOffer? = none,
 }
 
 pub data Records {

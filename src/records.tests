@@ -24,6 +24,20 @@ test "the fields that the example leaves out are read too" {
   expect read_with(`"max_spare_bedrooms": 0,`, "").max_spare_bedrooms is none
 }
 
+fn read_offer(offer: Str) -> RecordedOffer? {
+  read_with(`"id": "Haddad"`, `"id": "Haddad", "offer": ` + offer).households[2].offer
+}
+
+test "an offer names a home, and has no answer unless it's accepted" {
+  expect read_offer(each(`{"home": "A"}`, `{"home": "A", "accepted": false}`))
+    == RecordedOffer { home: "A", accepted: false }
+  expect read_offer(`{"home": "A", "accepted": true}`)
+    == RecordedOffer { home: "A", accepted: true }
+  expect read_offer(each(`{"accepted": true}`, `{"home": "A", "acepted": true}`)) fails json.Error {
+    ..,
+  }
+}
+
 test "a field that's given twice is refused, since either could hide a need" {
   expect read_with(`"id": "Reyes"`, `"id": "Reyes", "access_needs": []`) fails json.Error {
     path: "households[4].access_needs",

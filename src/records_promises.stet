@@ -26,12 +26,15 @@ pub spec fn have_distinct_ids(homes: [Home]) -> Bool {
 }
 
 pub spec fn are_separate(a: Household, b: Household) -> Bool {
-  not are_alike(a.id, b.id) and (a.lives_in is none or a.lives_in != b.lives_in)
+  not are_alike(a.id, b.id)
+    and (a.lives_in is none or a.lives_in != b.lives_in)
+    and (a.offer is none or a.offer?.home != b.offer?.home)
 }
 
 pub spec fn is_well_formed(household: Household, homes: [Home], date: Date) -> Bool {
   has_possible_wait(household, date)
     and (every id in household.declined { is_listed(id, homes) })
+    and (if household.offer is some(offer) { is_listed(offer.home, homes) })
     and are_a_family(household.members, date)
 }
 

@@ -16,6 +16,7 @@ pub data Entry {
   bedrooms: List<Bedroom>,
   need_rank: Int,       // It's higher for a greater access need, and is 0 for none.
   current_home: Size?,  // A position in the register's homes.
+  offered_home: Size?,  // The position of the home in its recorded offer.
 }
 
 // Homes and entries are in the order that staff listed them, and are referred to by position.
@@ -41,9 +42,22 @@ pub type Register {
     }
   }
 
+  // A recorded offer is of the home that staff named, and nobody else's is of that home.
+  claim every entry in @entries { entry.has_its_offer_in(@homes) }
+  claim every i in 0..@entries.size {
+    every j in 0..i {
+      @entries[i].offered_home is none or @entries[i].offered_home != @entries[j].offered_home
+    }
+  }
+
 pub spec fn Entry.is_located_in(self, homes: [Home]) -> Bool {
   home = @current_home else return @household.lives_in is none
   home < homes.size and @household.lives_in == homes[home].id and not homes[home].vacant
+}
+
+pub spec fn Entry.has_its_offer_in(self, homes: [Home]) -> Bool {
+  home = @offered_home else return @household.offer is none
+  home < homes.size and @household.offer is some(offer) and offer.home == homes[home].id
 }
 
 pub type Problem =
@@ -58,6 +72,7 @@ pub type Problem =
   | not_yet_waiting(household: Name)
   | underage_partner(household: Name, person: Name)
   | waiting_before_birth(household: Name)
+  | offered_twice(home: Name)
 
 pub Problem is Shown {
   fn text(self) -> Text {
@@ -81,6 +96,7 @@ pub Problem is Shown {
         "in household {household}, {person} has a partner but is under {least_partner_age}"
       :waiting_before_birth(household) =>
         "household {household} starts waiting before its oldest member was born"
+      :offered_twice(home) => "home {home} is offered to two households"
     }
   }
 }
@@ -124,6 +140,7 @@ pub fn Register.new(records: Records, date: Date) -> Register fails Problem {
 
   home_positions = index_by_id(records.homes)
   var entries = List<Entry>(), household_keys = Set<IdKey>(), occupied = Set<Size>()
+  var offered = Set<Size>()
   for position, household in records.households {
     invariant entries.size == position
     invariant every i, entry in entries { identical(entry.household, records.households[i]) }
@@ -145,6 +162,15 @@ pub fn Register.new(records: Records, date: Date) -> Register fails Problem {
       any entry in entries { entry.current_home == home }
     }
 
+    invariant every entry in entries {
+      entry.has_its_offer_in(records.homes)
+        and if entry.offered_home is some(home) { offered.has(home) }
+    }
+
+    invariant every home in offered {
+      any entry in entries { entry.offered_home == home }
+    }
+
     key = key_of(household.id)
     if household_keys.has(key) { fail Problem.repeated_household(household.id) }
     household_keys.add(key)
@@ -159,9 +185,17 @@ pub fn Register.new(records: Records, date: Date) -> Register fails Problem {
       current_home = home
     }
 
+    var offered_home: Size? = none
+    if household.offer is some(offer) {
+      home = home_positions.get(offer.home) else fail Problem.unknown_home(household.id, offer.home)
+      if offered.has(home) { fail Problem.offered_twice(offer.home) }
+      offered.add(home)
+      offered_home = home
+    }
+
     rooms = records.sharing.arrange(household.members, date)
     need_rank = rank_of(household.access_needs)
-    entries.push(Entry { household, bedrooms: rooms, need_rank, current_home })
+    entries.push(Entry { household, bedrooms: rooms, need_rank, current_home, offered_home })
   }
 
   Register { date, max_spare_bedrooms: records.max_spare_bedrooms, homes: records.homes, entries }

@@ -1,5 +1,7 @@
 import ./bedrooms { Person }
-import ./samples { adult, applicant, date, occupied, records_of, resident, today, vacant }
+import ./samples {
+  accepting, adult, applicant, date, occupied, offered, records_of, resident, today, vacant,
+}
 
 fn register_of(homes: [Home], households: [Household]) -> Register {
   Register(records_of(homes, households), today())
@@ -95,6 +97,15 @@ test "a declined home is listed, so that a misspelled one isn't offered again" {
   expect register_of([vacant("A")], [lee]) fails :unknown_home("Lee", "a")
 }
 
+test "an offer is of a listed home, matched exactly, and no home has two" {
+  homes = [vacant("A"), occupied("B")]
+  lee = offered(applicant("Lee"), "B")
+  expect register_of(homes, [lee, applicant("Kay")]).entries.map(entry => entry.offered_home)
+    == [some(1), none]
+  expect register_of(homes, [offered(lee, "b")]) fails :unknown_home("Lee", "b")
+  expect register_of(homes, [lee, accepting(applicant("Kay"), "B")]) fails :offered_twice("B")
+}
+
 test "partners name each other" {
   di = Person { ..adult("Di"), partner: "Ed" }
   expect with_members([di, Person { ..adult("Ed"), partner: "Di" }]).entries[0].bedrooms.size == 1
@@ -155,4 +166,5 @@ test message {
   :not_yet_waiting("Lee")           => "household Lee starts waiting after the date of the plan"
   :underage_partner("Lee", "Jo")    => "in household Lee, Jo has a partner but is under 16"
   :waiting_before_birth("Lee")      => "household Lee starts waiting before its oldest member was born"
+  :offered_twice("A")               => "home A is offered to two households"
 }

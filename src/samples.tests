@@ -1,7 +1,7 @@
 // Short ways for tests to write records.
 import time { Date }
 import ./bedrooms { Person, SharingRules }
-import ./records { Adaptation, Home, Household, Money, Records }
+import ./records { Adaptation, Home, Household, Money, RecordedOffer, Records }
 
 pub fn date(text: Str) -> Date { Date.parse(text) else panic("that's a date") }
 
@@ -41,6 +41,14 @@ pub fn needing(household: Household, needs: [Adaptation]) -> Household {
 
 pub fn paying(household: Household, limit: Money) -> Household {
   Household { ..household, max_monthly_cost: limit }
+}
+
+pub fn offered(household: Household, home: Str) -> Household {
+  Household { ..household, offer: RecordedOffer { home } }
+}
+
+pub fn accepting(household: Household, home: Str) -> Household {
+  Household { ..household, offer: RecordedOffer { home, accepted: true } }
 }
 
 pub fn records_of(homes: [Home], households: [Household]) -> Records {

@@ -2,7 +2,9 @@
 import vacancy_chains { Household, Person }
 import server/scenarios { CommandResult, run_command }
 import ../model { AdaptedTrust, Trust, model_offers }
-import ../samples { adapted, applicant, needing, occupied, paying, records_of, resident, vacant }
+import ../samples {
+  accepting, adapted, applicant, needing, occupied, offered, paying, records_of, resident, vacant,
+}
 
 const example: Str = embed "../../examples/trust.json"
 
@@ -182,6 +184,20 @@ test "a vacancy that's typed again with a space at the end is refused" with scen
   homes = [vacant("4 Alder Close"), vacant("4 Alder Close ")]
   records = records_of(homes, [applicant("Lee"), applicant("Kay")])
   expect_refusal(records, "home 4 Alder Close  is listed twice")
+}
+
+test "two offers of one home, or one of an unlisted home, are refused" with scenarios {
+  (households, message) = each(
+    (
+      [offered(applicant("Lee"), "A"), accepting(applicant("Kay"), "A")],
+      "home A is offered to two households",
+    ),
+    (
+      [offered(applicant("Lee"), "Z"), applicant("Kay")],
+      "household Lee names Z, which isn't a listed home",
+    ),
+  )
+  expect_refusal(records_of([vacant("A")], households), message)
 }
 
 test "a partner is refused until their sixteenth birthday" with scenarios {
