@@ -35,6 +35,7 @@ pub type Problem = register.Problem
 // The moves.
 pub type Chain = chains.Chain
 pub type Link = chains.Link
+pub type Status = chains.Status
 
 // Returns a chain for each vacant home, in the order that the homes are listed.
 pub fn plan(trust: Register) -> List<Chain> {

@@ -8,11 +8,15 @@ import ./promises {
 }
 import ./register { Register }
 
+// A proposed offer is the plan's own. The other two are recorded offers that stand.
+pub type Status = proposed | unanswered | accepted
+
 // One move. `home` is a position in the register's homes, and households are positions in its
 // entries. `fallback` is who to ask if `household` says no, which cancels the chain's later links.
 pub data Link {
   home: Size,
   household: Size,
+  status: Status = :proposed,
   fallback: Size? = none,
   // The households of greater need whose own offers depend on moves in other chains, in order of
   // priority. The home is offered to nobody until those moves are going ahead.
@@ -49,8 +53,9 @@ pub fn plan(register: Register) -> List<Chain> {
   claim promises.fallbacks_are_next_in_line(register, result)
   claim promises.holds_are_exact(register, result)
   claim promises.holds_wait_on_earlier_offers(result)
+  claim every chain in result { promises.standing_offers_are_as_recorded(register, chain) }
 
-  var draft = first_offers(register)
+  var draft = first_offers(register, eligible_offers(register))
   draft.add_fallbacks_and_holds(register)
   proof promises.need_comes_first(register)
   proof fallbacks_keep_promise(draft, register)
@@ -58,14 +63,28 @@ pub fn plan(register: Register) -> List<Chain> {
   draft.chains
 }
 
+// For each home, the household that has a recorded offer of it, if that household is eligible.
+fn eligible_offers(register: Register) -> List<Size?> {
+  var offers = List<Size?>.filled(register.homes.size, none)
+  for household, entry in register.entries {
+    home = entry.offered_home else continue
+    if is_eligible(register, entry, register.homes[home]) { offers[home] = household }
+  }
+
+  offers
+}
+
 // The chains grow in rounds, a link at a time. So the households with the highest priority get the
-// offers that depend on the fewest other moves.
-fn first_offers(register: Register) -> Draft {
+// offers that depend on the fewest other moves. The standing offers go in beforehand, which keeps
+// their households from any other, and a chain then sits out the rounds that they've taken.
+fn first_offers(register: Register, offers: [Size?]) -> Draft {
   claim result.is_sound(register)
   claim every chain in result.chains { result.is_finished(register, chain) }
 
   var draft = Draft.new(register), round = 0
-  while draft.chains.any(chain => chain.links.size == round) {
+  for chain in 0..draft.chains.size { draft.add_standing_offers(register, offers, chain) }
+
+  while draft.chains.any(chain => chain.links.size >= round) {
     decreases register.entries.size - round
     invariant draft.no_chain_outgrows_offers()
 
@@ -104,6 +123,16 @@ fn Draft.new(register: Register) -> Draft {
   Draft { chains, places: List.filled(register.entries.size, none) }
 }
 
+// Follows recorded offers from a vacancy. Only one that's accepted frees a home for the next.
+fn Draft.add_standing_offers(edit self, register: Register, offers: [Size?], chain: Size) {
+  while @chains[chain].unfilled is some(home) and offers[home] is some(household) {
+    is_accepted = register.entries[household].household.offer is some(offer) and offer.accepted
+    status: Status = if is_accepted { :accepted } else { :unanswered }
+    @add_link(register, chain, Link { home, household, status })
+    if not is_accepted { return }
+  }
+}
+
 // Offers the home at the end of a chain, if there is one and anyone can have it.
 fn Draft.extend(edit self, register: Register, chain: Size) {
   proved require chain < @chains.size and @is_sound(register)
@@ -120,9 +149,13 @@ fn Draft.extend(edit self, register: Register, chain: Size) {
 
   home = @chains[chain].unfilled else return
   household = next_in_line(register, home, @places.map(offer => offer is none)) else return
-  @places[household] = Place { chain, link: @chains[chain].links.size }
-  @chains[chain].links.push(Link { home, household })
-  @chains[chain].unfilled = register.entries[household].current_home
+  @add_link(register, chain, Link { home, household })
+}
+
+fn Draft.add_link(edit self, register: Register, chain: Size, take link: Link) {
+  @places[link.household] = Place { chain, link: @chains[chain].links.size }
+  @chains[chain].unfilled = register.entries[link.household].current_home
+  @chains[chain].links.push(link)
 }
 
 // Whether a household would be left with no offer if the one at `refused` were turned down by
@@ -198,10 +231,10 @@ fn Draft.add_fallbacks_and_holds(edit self, register: Register) {
     for link in 0..@chains[chain].links.size {
       invariant @has_fallbacks(register, chain, link) and @has_holds(register, chain, link)
 
-      Link { home, household, .. } = @chains[chain].links[link]
+      Link { home, household, status, .. } = @chains[chain].links[link]
       fallback = @fallback_for(register, home, Place { chain, link })
       held_for = @holds_for(register, home, household, chain)
-      @chains[chain].links[link] = Link { home, household, fallback, held_for }
+      @chains[chain].links[link] = Link { home, household, status, fallback, held_for }
     }
   }
 }

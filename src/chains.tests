@@ -1,6 +1,7 @@
 import ./records { Adaptation, Home, Household }
 import ./samples {
-  adapted, applicant, needing, occupied, paying, records_of, resident, today, vacant,
+  accepting, adapted, applicant, needing, occupied, offered, paying, records_of, resident, today,
+  vacant,
 }
 
 // Describes each chain as in "A: Lee, B: nobody".
@@ -192,4 +193,42 @@ test "a home is held for each greater need in order of priority, and not for an 
   expect moves(homes, households)
     == ["A: Zed", "B: From E, E: Roy", "C: From F, F: Kim", "D: From G, G: Sam"]
   expect holds(homes, households) == ["G: Roy, Kim"]
+}
+
+test "a standing offer takes its home's turn, and its household gets no other" {
+  homes = [vacant("A"), vacant("B")]
+  lee = Household { ..applicant("Lee", 2019), declined: Set.of(["A"]) }
+  kay = applicant("Kay", 2020)
+  zed = applicant("Zed", 2022)
+  expect moves(homes, [lee, kay, zed]) == ["A: Kay", "B: Lee"]
+  expect moves(homes, [lee, offered(kay, "B"), zed]) == ["A: Zed", "B: Kay"]
+  expect fallbacks(homes, [lee, offered(kay, "B"), zed]) == ["nobody", "Lee"]
+}
+
+test "the home after several accepted offers still waits for its turn" {
+  homes = [vacant("A"), vacant("B"), occupied("C"), occupied("D"), occupied("E")]
+  households = [
+    accepting(resident("Lee", "C"), "A"),
+    accepting(resident("Kay", "D"), "C"),
+    resident("Ann", "E", 2001),
+    applicant("Roy", 2002),
+    applicant("Zed", 2003),
+  ]
+  expect moves(homes, households) == ["A: Lee, C: Kay, D: Zed", "B: Ann, E: Roy"]
+  expect moves(homes, households[..2] + households[3..]) == ["A: Lee, C: Kay, D: Zed", "B: Roy"]
+}
+
+fn statuses(homes: [Home], households: [Household]) -> List<Status> {
+  plan(Register(records_of(homes, households), today()))
+    .flat_map(chain => { chain.links.map(link => link.status) })
+}
+
+test "an offer only stands after accepted ones, and to an eligible household" {
+  homes = [vacant("A"), occupied("B")]
+  lee = resident("Lee", "B", 2019)
+  kay = accepting(applicant("Kay"), "B")
+  expect statuses(homes, [accepting(lee, "A"), kay]) == [:accepted, :accepted]
+  expect statuses(homes, [offered(lee, "A"), kay]) == [:unanswered, :proposed]
+  expect statuses(homes, [lee, kay]) == [:proposed, :proposed]
+  expect moves(homes, [paying(accepting(lee, "A"), 899), kay]) == ["A: Kay"]
 }

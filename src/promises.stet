@@ -90,6 +90,29 @@ pub spec fn has_offer(chains: [Chain], household: Int) -> Bool {
   }
 }
 
+pub spec fn has_standing_offer(chains: [Chain], household: Int) -> Bool {
+  any chain in chains {
+    any link in chain.links { link.household == household and link.status != :proposed }
+  }
+}
+
+pub spec fn is_accepted_before(chain: Chain, link: Int) -> Bool {
+  every at, earlier in chain.links { at >= link or earlier.status == :accepted }
+}
+
+// A link only stands if staff recorded that offer and that answer, and its home is free.
+pub spec fn standing_offers_are_as_recorded(register: Register, chain: Chain) -> Bool {
+  every at, link in chain.links {
+    if link.status != :proposed {
+      is_accepted_before(chain, at)
+        and register.entries.get(link.household) is some(entry)
+        and entry.offered_home == link.home
+        and entry.household.offer is some(offer)
+        and offer.accepted == (link.status == :accepted)
+    }
+  }
+}
+
 // Whether the household has a first offer that isn't one of those after this link in its chain.
 pub spec fn is_committed(chains: [Chain], household: Int, chain: Int, link: Int) -> Bool {
   any c, other in chains {
@@ -205,14 +228,15 @@ pub spec fn fallbacks_keep_to_greatest_need(register: Register, chains: [Chain])
   }
 }
 
-// Whoever is passed over has an offer that depends on no more moves than this one does.
+// Whoever a proposed offer passes over has a standing offer, or one that depends on no more moves.
 pub spec fn offers_follow_priority(register: Register, chains: [Chain]) -> Bool {
   every chain in chains {
     every at, link in chain.links {
       every household in 0..register.entries.size {
-        if may_have(register, household, link.home)
+        if link.status == :proposed
+            and may_have(register, household, link.home)
             and is_ahead(register, household, link.household) {
-          has_offer_by(chains, household, at)
+          has_offer_by(chains, household, at) or has_standing_offer(chains, household)
         }
       }
     }
