@@ -18,8 +18,8 @@ pub data Link {
   household: Size,
   status: Status = :proposed,
   fallback: Size? = none,
-  // The households of greater need whose own offers depend on moves in other chains, in order of
-  // priority. The home is offered to nobody until those moves are going ahead.
+  // The households of greater need whose own offers, in other chains, aren't sure, in order of
+  // priority. The home is offered to nobody until those offers are sure.
   held_for: List<Size> = [],
 }
 
@@ -30,8 +30,8 @@ pub data Chain {
   unfilled: Size?,
 }
 
-// Where a household's offer is.
-data Place { chain: Size, link: Size }
+// Where a household's offer is, and whether it can count on it.
+data Place { chain: Size, link: Size, is_sure: Bool = false }
 
 // The chains so far, and the place of each entry's offer, if it has one.
 type Draft { chains: List<Chain>, places: List<Place?> }
@@ -56,7 +56,7 @@ pub fn plan(register: Register) -> List<Chain> {
   claim every chain in result { promises.standing_offers_are_as_recorded(register, chain) }
 
   var draft = first_offers(register, eligible_offers(register))
-  draft.add_fallbacks_and_holds(register)
+  draft.add_fallbacks(register)
   proof promises.need_comes_first(register)
   proof fallbacks_keep_promise(draft, register)
   proof holds_keep_promise(draft, register)
@@ -149,11 +149,16 @@ fn Draft.extend(edit self, register: Register, chain: Size) {
 
   home = @chains[chain].unfilled else return
   household = next_in_line(register, home, @places.map(offer => offer is none)) else return
-  @add_link(register, chain, Link { home, household })
+
+  // Each greater need that's eligible already has its offer, so later turns can't change the holds.
+  held_for = @holds_for(register, home, household, chain)
+  @add_link(register, chain, Link { home, household, held_for })
 }
 
 fn Draft.add_link(edit self, register: Register, chain: Size, take link: Link) {
-  @places[link.household] = Place { chain, link: @chains[chain].links.size }
+  is_sure =
+    link.held_for.is_empty() and @chains[chain].links.all(earlier => earlier.status == :accepted)
+  @places[link.household] = Place { chain, link: @chains[chain].links.size, is_sure }
   @chains[chain].unfilled = register.entries[link.household].current_home
   @chains[chain].links.push(link)
 }
@@ -166,10 +171,10 @@ fn is_free_after(offer: Place?, refused: Place) -> Bool {
 }
 
 // Whether a household could still end up with no offer, once the moves before `refused` are going
-// ahead. In another chain, only the offer of a vacant home is safe from other people's refusals.
+// ahead.
 fn is_unsure_after(offer: Place?, refused: Place) -> Bool {
   place = offer else return true
-  place.link > if place.chain == refused.chain { refused.link } else { 0 }
+  if place.chain == refused.chain { place.link > refused.link } else { not place.is_sure }
 }
 
 fn Draft.fallback_for(self, register: Register, home: Size, refused: Place) -> Size? {
@@ -188,9 +193,9 @@ fn Draft.fallback_for(self, register: Register, home: Size, refused: Place) -> S
   next_in_line(register, home, is_in_greater_need) else free
 }
 
-// Whether an offer depends on a move in some chain other than this one.
+// Whether an offer is in some chain other than this one, and isn't sure.
 fn is_waiting_elsewhere(offer: Place?, chain: Size) -> Bool {
-  offer is some(place) and place.chain != chain and place.link > 0
+  offer is some(place) and place.chain != chain and not place.is_sure
 }
 
 fn Draft.holds_for(self, register: Register, home: Size, offered: Size, chain: Size) -> List<Size> {
@@ -221,20 +226,17 @@ fn Draft.holds_for(self, register: Register, home: Size, offered: Size, chain: S
   by_priority(register, waiting)
 }
 
-fn Draft.add_fallbacks_and_holds(edit self, register: Register) {
+fn Draft.add_fallbacks(edit self, register: Register) {
   proved require @is_sound(register)
   claim @places == old @places and has_same_moves(@chains, old @chains)
   claim every at, chain in @chains { @has_fallbacks(register, at, chain.links.size) }
-  claim every at, chain in @chains { @has_holds(register, at, chain.links.size) }
 
   for chain in 0..@chains.size {
     for link in 0..@chains[chain].links.size {
-      invariant @has_fallbacks(register, chain, link) and @has_holds(register, chain, link)
+      invariant @has_fallbacks(register, chain, link)
 
-      Link { home, household, status, .. } = @chains[chain].links[link]
-      fallback = @fallback_for(register, home, Place { chain, link })
-      held_for = @holds_for(register, home, household, chain)
-      @chains[chain].links[link] = Link { home, household, status, fallback, held_for }
+      home = @chains[chain].links[link].home
+      @chains[chain].links[link].fallback = @fallback_for(register, home, Place { chain, link })
     }
   }
 }

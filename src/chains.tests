@@ -232,3 +232,28 @@ test "an offer only stands after accepted ones, and to an eligible household" {
   expect statuses(homes, [lee, kay]) == [:proposed, :proposed]
   expect moves(homes, [paying(accepting(lee, "A"), 899), kay]) == ["A: Kay"]
 }
+
+test "a hold lasts until the offer that it waits for is sure, and that one isn't held" {
+  homes = ["A", "B", "E"].map(id => vacant(id)) + [
+    adapted(occupied("C", cost: 500), [:hoist]),
+    adapted(occupied("F", cost: 500), [:hoist, :wheelchair]),
+    adapted(occupied("G", cost: 500), [:wheelchair]),
+  ]
+  lee = resident("Lee", "C", 2018)
+  others: List<Household> = [
+    accepting(resident("Kay", "F", 2019), "B"),
+    accepting(resident("Ann", "G", 2020), "E"),
+    paying(needing(applicant("Roy", 2021), [:hoist]), 500),
+    paying(needing(applicant("Sam", 2022), [:wheelchair]), 500),
+    paying(applicant("Zed", 2023), 500),
+  ]
+  waiting = [offered(lee, "A")] + others
+  expect moves(homes, waiting) == ["A: Lee, C: Roy", "B: Kay, F: Sam", "E: Ann, G: Zed"]
+  expect holds(homes, waiting) == ["F: Roy", "G: Sam"]
+  expect fallbacks(homes, waiting) == ["nobody, nobody", "nobody, Roy", "nobody, Sam"]
+
+  going_ahead = [accepting(lee, "A")] + others
+  expect moves(homes, going_ahead) == moves(homes, waiting)
+  expect holds(homes, going_ahead).is_empty()
+  expect fallbacks(homes, going_ahead).all(names => names == "nobody, nobody")
+}

@@ -120,12 +120,25 @@ pub spec fn is_committed(chains: [Chain], household: Int, chain: Int, link: Int)
   }
 }
 
-// Whether the household has had an offer that nobody else's refusal can cancel, once the moves
-// before this link are going ahead.
-pub spec fn has_sure_offer(chains: [Chain], household: Int, chain: Int, link: Int) -> Bool {
+// A standing offer is sure. So is any other whose home isn't held, if the links before it are
+// accepted.
+pub spec fn is_sure(chain: Chain, link: Int) -> Bool {
+  move = chain.links.get(link) else return false
+  move.status != :proposed or (move.held_for.is_empty() and is_accepted_before(chain, link))
+}
+
+pub spec fn has_sure_offer(chains: [Chain], household: Int) -> Bool {
+  any chain in chains {
+    any l, move in chain.links { move.household == household and is_sure(chain, l) }
+  }
+}
+
+// Whether the household has had an offer that's safe from a refusal at this link: a sure one in
+// another chain, or one that's no later in this chain.
+pub spec fn has_safe_offer(chains: [Chain], household: Int, chain: Int, link: Int) -> Bool {
   any c, other in chains {
     any l, move in other.links {
-      move.household == household and (l == 0 or (c == chain and l <= link))
+      move.household == household and if c == chain { l <= link } else { is_sure(other, l) }
     }
   }
 }
@@ -180,7 +193,7 @@ pub spec fn offers_meet_needs(register: Register, chain: Chain) -> Bool {
 }
 
 // An eligible household that needs a home's adaptations is only passed over for one that doesn't if
-// it has been offered another home. A fallback only passes it over if that offer is sure.
+// it has been offered another home. A fallback only passes it over if that offer is safe.
 pub spec fn adapted_homes_go_to_need(register: Register, chains: [Chain]) -> Bool {
   every c, chain in chains {
     every at, link in chain.links {
@@ -188,8 +201,9 @@ pub spec fn adapted_homes_go_to_need(register: Register, chains: [Chain]) -> Boo
         if may_have(register, household, link.home)
             and needs_adaptations_of(register, household, link.home) {
           (needs_adaptations_of(register, link.household, link.home)
-              or has_offer_by(chains, household, at))
-            and (has_sure_offer(chains, household, c, at)
+              or has_offer_by(chains, household, at)
+              or has_sure_offer(chains, household))
+            and (has_safe_offer(chains, household, c, at)
               or (link.fallback is some(fallback)
                 and needs_adaptations_of(register, fallback, link.home)))
         }
@@ -199,21 +213,23 @@ pub spec fn adapted_homes_go_to_need(register: Register, chains: [Chain]) -> Boo
 }
 
 // A first offer only passes over an eligible household of greater need if that one has a sure
-// offer, or the home is held for it.
+// offer or an earlier one in this chain, or the home is held for it.
 pub spec fn greater_need_is_sure_or_held(register: Register, chains: [Chain]) -> Bool {
   every c, chain in chains {
     every at, link in chain.links {
       every household in 0..register.entries.size {
         if may_have(register, household, link.home)
             and has_greater_need(register, household, link.household) {
-          has_sure_offer(chains, household, c, at) or link.held_for.has(household)
+          has_sure_offer(chains, household)
+            or has_safe_offer(chains, household, c, at)
+            or link.held_for.has(household)
         }
       }
     }
   }
 }
 
-// A fallback only passes over an eligible household of greater need if that one has a sure offer.
+// A fallback only passes over an eligible household of greater need if that one has a safe offer.
 pub spec fn fallbacks_keep_to_greatest_need(register: Register, chains: [Chain]) -> Bool {
   every c, chain in chains {
     every at, link in chain.links {
@@ -221,7 +237,7 @@ pub spec fn fallbacks_keep_to_greatest_need(register: Register, chains: [Chain])
         if may_have(register, household, link.home)
             and link.fallback is some(fallback)
             and has_greater_need(register, household, fallback) {
-          has_sure_offer(chains, household, c, at)
+          has_safe_offer(chains, household, c, at)
         }
       }
     }
@@ -253,7 +269,7 @@ pub spec fn no_home_is_wasted(register: Register, chains: [Chain]) -> Bool {
   }
 }
 
-// The household is the first in line of those with no sure offer. It needs the home's adaptations,
+// The household is the first in line of those with no safe offer. It needs the home's adaptations,
 // and has a greater need than any that a refusal at this link would leave free.
 pub spec fn is_first_in_need(
   register: Register,
@@ -264,9 +280,9 @@ pub spec fn is_first_in_need(
   link: Int,
 ) -> Bool {
   needs_adaptations_of(register, household, home)
-    and not has_sure_offer(chains, household, chain, link)
+    and not has_safe_offer(chains, household, chain, link)
     and every rival in 0..register.entries.size {
-      if may_have(register, rival, home) and not has_sure_offer(chains, rival, chain, link) {
+      if may_have(register, rival, home) and not has_safe_offer(chains, rival, chain, link) {
         not is_ahead(register, rival, household)
           and (is_committed(chains, rival, chain, link)
             or has_greater_need(register, household, rival))
@@ -293,10 +309,12 @@ pub spec fn fallbacks_are_next_in_line(register: Register, chains: [Chain]) -> B
   }
 }
 
-// Whether the household's first offer is in some chain but this one, at a link after the first.
+// Whether the household's first offer is in some chain but this one, and isn't sure.
 pub spec fn waits_on_another_chain(chains: [Chain], household: Int, chain: Int) -> Bool {
   any c, other in chains {
-    any l, move in other.links { move.household == household and c != chain and l > 0 }
+    any l, move in other.links {
+      move.household == household and c != chain and not is_sure(other, l)
+    }
   }
 }
 
