@@ -54,13 +54,27 @@ pub fn plan(register: Register) -> List<Chain> {
   claim promises.holds_are_exact(register, result)
   claim promises.holds_wait_on_earlier_offers(result)
   claim every chain in result { promises.standing_offers_are_as_recorded(register, chain) }
+  claim promises.standing_offers_keep_to_need(register, result)
 
-  var draft = first_offers(register, eligible_offers(register))
+  var draft = settled_offers(register)
   draft.add_fallbacks(register)
   proof promises.need_comes_first(register)
   proof fallbacks_keep_promise(draft, register)
   proof holds_keep_promise(draft, register)
   draft.chains
+}
+
+// Plans again until no standing offer passes over a greater need. It withdraws one at a time, since
+// the home that this frees may be all that's needed.
+fn settled_offers(register: Register) -> Draft {
+  var offers = eligible_offers(register)
+  loop {
+    draft = first_offers(register, offers)
+    home = draft.first_contested(register, :unanswered)
+      else draft.first_contested(register, :accepted)
+      else return draft
+    offers[home] = none
+  }
 }
 
 // For each home, the household that has a recorded offer of it, if that household is eligible.
@@ -224,6 +238,32 @@ fn Draft.holds_for(self, register: Register, home: Size, offered: Size, chain: S
   }
 
   by_priority(register, waiting)
+}
+
+// Whether an eligible household of greater need than the link's has no sure offer.
+fn Draft.is_contested(self, register: Register, link: Link) -> Bool {
+  if register.homes[link.home].adaptations.is_empty() { return false }
+
+  for position, entry in register.entries {
+    if entry.need_rank > register.entries[link.household].need_rank
+        and not (@places[position] is some(place) and place.is_sure)
+        and is_eligible(register, entry, register.homes[link.home]) {
+      return true
+    }
+  }
+
+  false
+}
+
+// Returns the home of the first contested link that has this status.
+fn Draft.first_contested(self, register: Register, status: Status) -> Size? {
+  for chain in @chains {
+    for link in chain.links {
+      if link.status == status and @is_contested(register, link) { return link.home }
+    }
+  }
+
+  none
 }
 
 fn Draft.add_fallbacks(edit self, register: Register) {

@@ -257,3 +257,45 @@ test "a hold lasts until the offer that it waits for is sure, and that one isn't
   expect holds(homes, going_ahead).is_empty()
   expect fallbacks(homes, going_ahead).all(names => names == "nobody, nobody")
 }
+
+test "one offer gives way to a greater need: unanswered before accepted, and then the first" {
+  homes = ["A", "B"].map(id => adapted(vacant(id), [:hoist]))
+  zed = applicant("Zed", 2019)
+  kay = applicant("Kay", 2020)
+  roy = needing(applicant("Roy", 2026), [:hoist])
+  expect moves(homes, [accepting(zed, "A"), offered(kay, "B"), roy]) == ["A: Zed", "B: Roy"]
+  expect moves(homes, [accepting(kay, "B"), accepting(zed, "A"), roy]) == ["A: Roy", "B: Kay"]
+  expect moves(homes, [offered(kay, "B"), offered(zed, "A"), roy]) == ["A: Roy", "B: Kay"]
+}
+
+test "the first in the plan goes by chain, and not by whose turn is first" {
+  homes = [vacant("A"), adapted(vacant("B"), [:hoist]), adapted(occupied("C"), [:hoist])]
+  households = [
+    accepting(resident("Lee", "C"), "A"),
+    offered(applicant("Kay"), "B"),
+    offered(applicant("Zed"), "C"),
+    needing(applicant("Roy"), [:hoist]),
+  ]
+  expect moves(homes, households) == ["A: Lee, C: Roy", "B: Kay"]
+}
+
+test "an offer stands if it frees a home for the greater need, but only once it's accepted" {
+  homes = [adapted(vacant("A"), [:hoist]), adapted(occupied("B"), [:hoist])]
+  lee = resident("Lee", "B")
+  roy = needing(applicant("Roy"), [:hoist])
+  expect moves(homes, [accepting(lee, "A"), roy]) == ["A: Lee, B: Roy"]
+  expect moves(homes, [offered(lee, "A"), roy]) == ["A: Roy"]
+
+  // If Lee pulls out, Roy's offer goes too.
+  expect fallbacks(homes, [accepting(lee, "A"), accepting(roy, "B")]) == ["Roy, nobody"]
+}
+
+test "an offer doesn't give way to an equal need, or to a greater one that isn't eligible" {
+  homes = [adapted(vacant("A"), [:hoist, :sensory])]
+  kay = offered(needing(applicant("Kay"), [:sensory]), "A")
+  rival = each(
+    needing(applicant("Sam", 2001), [:sensory]),
+    paying(needing(applicant("Roy"), [:hoist]), 899),
+  )
+  expect moves(homes, [rival, kay]) == ["A: Kay"]
+}

@@ -229,6 +229,22 @@ pub spec fn greater_need_is_sure_or_held(register: Register, chains: [Chain]) ->
   }
 }
 
+// A standing offer only passes over an eligible household of greater need if that one has a sure
+// offer.
+pub spec fn standing_offers_keep_to_need(register: Register, chains: [Chain]) -> Bool {
+  every chain in chains {
+    every link in chain.links {
+      every household in 0..register.entries.size {
+        if link.status != :proposed
+            and may_have(register, household, link.home)
+            and has_greater_need(register, household, link.household) {
+          has_sure_offer(chains, household)
+        }
+      }
+    }
+  }
+}
+
 // A fallback only passes over an eligible household of greater need if that one has a safe offer.
 pub spec fn fallbacks_keep_to_greatest_need(register: Register, chains: [Chain]) -> Bool {
   every c, chain in chains {
