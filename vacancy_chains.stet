@@ -7,6 +7,7 @@ import ./src/bedrooms
 import ./src/chains
 import ./src/records
 import ./src/register
+import ./src/withdrawals as withdrawn
 
 // What staff supply.
 pub type Records = records.Records
@@ -37,6 +38,10 @@ pub type Chain = chains.Chain
 pub type Link = chains.Link
 pub type Status = chains.Status
 
+// The recorded offers that don't stand.
+pub type Withdrawal = withdrawn.Withdrawal
+pub type Reason = withdrawn.Reason
+
 // Returns a chain for each vacant home, in the order that the homes are listed.
 pub fn plan(trust: Register) -> List<Chain> {
   // So all that's proved of the planner holds for callers too.
@@ -45,4 +50,14 @@ pub fn plan(trust: Register) -> List<Chain> {
   claim never panics
 
   chains.plan(trust)
+}
+
+// Returns the recorded offers that `plan(trust)` didn't keep, given the chains that it returned.
+// They come in the order that the households are listed.
+pub fn withdrawals(trust: Register, planned: [Chain]) -> List<Withdrawal> {
+  claim result == withdrawn.withdrawals(trust, planned)
+  claim terminates
+  claim never panics
+
+  withdrawn.withdrawals(trust, planned)
 }

@@ -119,6 +119,31 @@ test "a chain's holds come in the order of its links, and before its empty home"
   })
 }
 
+test "plan prints the withdrawals after its heading" with scenarios {
+  households = [
+    Household { ..resident("Lee", "B", 2019), declined: Set.of(["A"]) },
+    accepting(resident("Kay", "C", 2020), "B"),
+    accepting(applicant("Roy", 2021), "C"),
+  ]
+  records = records_of([vacant("A"), occupied("B"), occupied("C")], households)
+  expected = """
+    Offers on 2027-01-06
+
+    Withdraw B from Kay: not free
+    Withdraw C from Roy: not free
+
+    Chain 1 houses 3 households
+    Home  Offered to  Moving from  Fallback
+    A     Kay         C            Roy
+    C     Lee         B            Roy
+    B     Roy         -            -
+
+    """
+  with_tool(() => {
+    expect plan_of(json.encode(records)) == CommandResult { stdout: expected }
+  })
+}
+
 // The lines that `plan` should print, from the model's offers, with one space between columns.
 fn expected_lines(records: Records) -> List<Text> {
   offers = model_offers(records)

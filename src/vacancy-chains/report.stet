@@ -26,8 +26,18 @@ fn sleepers(bedroom: Bedroom) -> Text {
   }
 }
 
+fn withdrawal_lines(register: Register, plan: [Chain]) -> Text {
+  lines = vacancy_chains.withdrawals(register, plan).map(withdrawal => {
+    home = register.homes[withdrawal.home].id
+    household = register.entries[withdrawal.household].household.id
+    "Withdraw {home} from {household}: {withdrawal.reason.description}\n"
+  })
+
+  if lines.is_empty() { "" } else { "\n" + lines.join("") }
+}
+
 pub fn offers(register: Register, plan: [Chain]) -> Text {
-  var text = "Offers on {register.date}\n"
+  var text = "Offers on {register.date}\n" + withdrawal_lines(register, plan)
   if plan.is_empty() { text.add("\nNo home is vacant.\n") }
   for index, chain in plan {
     text.add("\nChain {index + 1} houses {chain.links.size.with_noun("household", "households")}\n")

@@ -1,0 +1,56 @@
+import ./records { Home, Household }
+import ./samples {
+  accepting, adapted, applicant, needing, occupied, offered, paying, records_of, resident, today,
+  vacant,
+}
+
+// Describes each withdrawal, as in "A from Lee: not free".
+fn withdrawn(homes: [Home], households: [Household]) -> List<Text> {
+  register = Register(records_of(homes, households), today())
+  withdrawals(register, chains.plan(register)).map(withdrawal => {
+    Withdrawal { home, household, reason } = withdrawal
+    "{homes[home].id} from {households[household].id}: {reason.description}"
+  })
+}
+
+test "an offer of a declined home isn't eligible, which comes before its not being free" {
+  lee = Household { ..accepting(applicant("Lee"), "A"), declined: Set.of(["A"]) }
+  expect withdrawn([each(vacant("A"), occupied("A"))], [lee]) == ["A from Lee: not eligible"]
+}
+
+test "a household's own home isn't free" {
+  expect withdrawn([vacant("A"), occupied("B")], [accepting(resident("Lee", "B"), "B")])
+    == ["B from Lee: not free"]
+}
+
+test "an offer that's made before the one above it is accepted is withdrawn, though it's planned again" {
+  homes = [vacant("A"), occupied("B")]
+  lee = resident("Lee", "B", 2019)
+  kay = accepting(applicant("Kay"), "B")
+  expect withdrawn(homes, [each(lee, offered(lee, "A")), kay]) == ["B from Kay: not free"]
+  expect withdrawn(homes, [accepting(lee, "A"), kay]).is_empty()
+}
+
+test "the reason is the first that's true in the end" {
+  homes = [adapted(vacant("A"), [:hoist]), adapted(occupied("B", cost: 500), [:sensory])]
+  households = [
+    offered(applicant("Kay"), "B"),
+    accepting(resident("Lee", "B"), "A"),
+    needing(applicant("Roy"), [:hoist]),
+    paying(needing(applicant("Sam"), [:sensory]), 500),
+  ]
+
+  // Kay's offer goes first, for Sam. Then Lee's goes for Roy, so B isn't free after all.
+  expect withdrawn(homes, households) == ["B from Kay: not free", "A from Lee: greater need"]
+}
+
+test "an offer that gave way isn't restored when a later withdrawal makes room" {
+  homes = [adapted(vacant("A"), [:hoist, :wheelchair]), adapted(vacant("B"), [:hoist])]
+  households = [
+    offered(applicant("Kay"), "B"),
+    accepting(applicant("Zed"), "A"),
+    needing(applicant("Roy"), [:hoist]),
+    needing(applicant("Sam"), [:wheelchair]),
+  ]
+  expect withdrawn(homes, households) == ["B from Kay: greater need", "A from Zed: greater need"]
+}
