@@ -7,6 +7,7 @@ import ./src/bedrooms
 import ./src/chains
 import ./src/records
 import ./src/register
+import ./src/steps
 import ./src/withdrawals as withdrawn
 
 // What staff supply.
@@ -37,6 +38,7 @@ pub type Problem = register.Problem
 pub type Chain = chains.Chain
 pub type Link = chains.Link
 pub type Status = chains.Status
+pub type Step = steps.Step
 
 // The recorded offers that don't stand.
 pub type Withdrawal = withdrawn.Withdrawal
@@ -60,4 +62,13 @@ pub fn withdrawals(trust: Register, planned: [Chain]) -> List<Withdrawal> {
   claim never panics
 
   withdrawn.withdrawals(trust, planned)
+}
+
+// Returns what staff should do next in one of a plan's chains.
+pub fn next_step(chain: Chain) -> Step {
+  claim result == steps.next_step(chain)
+  claim terminates
+  claim never panics
+
+  steps.next_step(chain)
 }

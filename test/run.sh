@@ -26,6 +26,9 @@ expect_text() {
 expect_exit 0 "$PROGRAM" plan trust.json --on 2027-01-06
 expect_text out 'Chain 1 houses 3 households'
 
+expect_exit 0 "$PROGRAM" next trust.json --on 2027-01-06
+expect_text out 'Chain 1: offer 4 Alder Close to Okafor'
+
 expect_exit 0 "$PROGRAM" needs - --on 2027-01-06 < trust.json
 expect_text out '2: Mia, Noah + Pia'
 

@@ -15,6 +15,7 @@ data Options {
 
 type Command =
   | plan(file: cli.FileOrDash)   // print the chain of offers from each vacant home
+  | next(file: cli.FileOrDash)   // print the offers to withdraw, and each chain's next step
   | needs(file: cli.FileOrDash)  // print each household's needs
 
 Options is cli.Cli { on as "--on DATE", command as "COMMAND" }
@@ -29,6 +30,10 @@ fn run(options: Options) -> Text {
     :plan(file) => {
       trust = load(file, options.on)
       report.offers(trust, vacancy_chains.plan(trust))
+    }
+    :next(file) => {
+      trust = load(file, options.on)
+      report.next_steps(trust, vacancy_chains.plan(trust))
     }
     :needs(file) => report.needs(load(file, options.on))
   }

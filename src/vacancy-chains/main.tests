@@ -1,5 +1,5 @@
 // These tests run the real main on a simulated machine.
-import vacancy_chains { Household, Person }
+import vacancy_chains { Home, Household, Person }
 import server/scenarios { CommandResult, run_command }
 import ../model { AdaptedTrust, Trust, model_offers }
 import ../samples {
@@ -195,10 +195,10 @@ test "a mistake in the records is reported, and no offers are printed" with scen
   })
 }
 
-// Expects both commands to refuse the records, and to print nothing else.
+// Expects each command to refuse the records, and to print nothing else.
 fn expect_refusal(records: Records, message: Str) {
   with_tool(() => {
-    for command in ["plan", "needs"] {
+    for command in ["plan", "next", "needs"] {
       expect run_command("{command} - --on 2027-01-06", input: json.encode(records))
         == refusal(message)
     }
@@ -258,6 +258,7 @@ test "a missing file or a bad date exits with 2" with scenarios {
     expect run_command("plan x --on 2027-01-06")
       == CommandResult { exit_code: 2, stderr: "vacancy-chains: \"x\": no such file or folder\n" }
     expect run_command("plan trust.json").exit_code == 2
+    expect run_command(each("next x --on 2027-01-06", "next trust.json")).exit_code == 2
     expect run_command("plan trust.json --on 2027-02-30").exit_code == 2
   })
 }
@@ -269,4 +270,151 @@ test "damaged records are planned or refused, with no panic" (position: u16, new
   date = Date.of(2027, 1, 6) else panic("that's a date")
   trust = Register(Records.from_json(input), date) catch _ { return }
   expect report.offers(trust, vacancy_chains.plan(trust)).starts_with("Offers on 2027-01-06\n")
+}
+
+fn next_of(homes: [Home], households: [Household], on: Str = "2027-01-06") -> CommandResult {
+  run_command("next - --on {on}", input: json.encode(records_of(homes, households)))
+}
+
+// The result of `next` when it prints these lines for the chains, after any withdrawals.
+fn steps(chains: [Text], withdrawn: [Text] = [], on: Str = "2027-01-06") -> CommandResult {
+  var text = "Next steps on {on}\n\n"
+  if not withdrawn.is_empty() { text.add(withdrawn.join("\n") + "\n\n") }
+  CommandResult { stdout: text + chains.join("\n") + "\n" }
+}
+
+fn plan_text(homes: [Home], households: [Household]) -> Text {
+  plan_of(json.encode(records_of(homes, households))).stdout
+}
+
+test "next waits for a standing offer, which a refusal elsewhere doesn't move" with scenarios {
+  homes = [vacant("A"), vacant("B")]
+  households = [
+    Household { ..applicant("Lee", 2019), declined: Set.of(["A"]) },
+    offered(applicant("Kay", 2020), "B"),
+    applicant("Zed", 2022),
+  ]
+  with_tool(() => {
+    expect next_of(homes, households).stdout == """
+      Next steps on 2027-01-06
+
+      Chain 1: offer A to Zed
+      Chain 2: wait for Kay to answer on B
+
+      """
+  })
+}
+
+test "next follows a chain from its first offer to its last, and the plan stays the same"
+    with scenarios {
+  homes = [vacant("A"), occupied("B"), occupied("C")]
+  lee = resident("Lee", "B", 2019)
+  kay = resident("Kay", "C", 2020)
+  roy = applicant("Roy", 2021)
+  begun = [accepting(lee, "A"), offered(kay, "B"), roy]
+  done = [accepting(lee, "A"), accepting(kay, "B"), accepting(roy, "C")]
+  with_tool(() => {
+    expect next_of(homes, [lee, kay, roy]) == steps(["Chain 1: offer A to Lee"])
+    expect next_of(homes, begun) == steps(["Chain 1: wait for Kay to answer on B"])
+    expect next_of(homes, done) == steps(["Chain 1: all accepted"])
+    expect next_of(homes, done[..2]) == steps(["Chain 1: nobody to offer C to"])
+    expect plan_text(homes, begun) == plan_text(homes, [lee, kay, roy])
+    expect plan_text(homes, done) == plan_text(homes, [lee, kay, roy])
+  })
+}
+
+test "next withdraws the rest of a chain when a household pulls out" with scenarios {
+  households = [
+    Household { ..resident("Lee", "B", 2019), declined: Set.of(["A"]) },
+    accepting(resident("Kay", "C", 2020), "B"),
+    accepting(applicant("Roy", 2021), "C"),
+  ]
+  with_tool(() => {
+    expect next_of([vacant("A"), occupied("B"), occupied("C")], households).stdout == """
+      Next steps on 2027-01-06
+
+      Withdraw B from Kay: not free
+      Withdraw C from Roy: not free
+
+      Chain 1: offer A to Kay
+
+      """
+  })
+}
+
+test "next withdraws a home that a family has outgrown" with scenarios {
+  boy = Person { name: "Al", born: samples.date("2017-01-07"), sex: :male }
+  girl = Person { name: "Jo", born: samples.date("2019-05-01"), sex: :female }
+  lee = Household { ..resident("Lee", "B", 2019), members: [samples.adult("Di"), boy, girl] }
+  homes = [vacant("A", 2), occupied("B")]
+  households = [accepting(lee, "A"), offered(applicant("Roy", 2021), "B")]
+  withdrawn: List<Text> = ["Withdraw A from Lee: not eligible", "Withdraw B from Roy: not free"]
+  with_tool(() => {
+    expect next_of(homes, households) == steps(["Chain 1: wait for Roy to answer on B"])
+    expect next_of(homes, households, "2027-01-07")
+      == steps(["Chain 1: offer A to Roy"], withdrawn, "2027-01-07")
+  })
+}
+
+test "next withdraws one hoist for a greater need, unless a third is vacant" with scenarios {
+  homes = ["A", "B", "C"].map(id => adapted(vacant(id), [:hoist]))
+  zed = accepting(applicant("Zed", 2019), "A")
+  roy = needing(applicant("Roy", 2026), [:hoist])
+  unanswered = [zed, offered(applicant("Kay", 2020), "B"), roy]
+  accepted = [zed, accepting(applicant("Kay", 2020), "B"), roy]
+  with_tool(() => {
+    expect next_of(homes[..2], unanswered) == steps(
+      ["Chain 1: all accepted", "Chain 2: offer B to Roy"],
+      ["Withdraw B from Kay: greater need"],
+    )
+    expect next_of(homes[..2], accepted) == steps(
+      ["Chain 1: offer A to Roy", "Chain 2: all accepted"],
+      ["Withdraw A from Zed: greater need"],
+    )
+    expect next_of(homes, unanswered) == steps([
+      "Chain 1: all accepted",
+      "Chain 2: wait for Kay to answer on B",
+      "Chain 3: offer C to Roy",
+    ])
+    expect next_of(homes, accepted)
+      == steps(["Chain 1: all accepted", "Chain 2: all accepted", "Chain 3: offer C to Roy"])
+  })
+}
+
+test "next holds homes until the offers that they wait for are sure" with scenarios {
+  homes = ["A", "B", "E"].map(id => vacant(id)) + [
+    adapted(occupied("C", cost: 500), [:hoist]),
+    adapted(occupied("F", cost: 500), [:hoist, :wheelchair]),
+    adapted(occupied("G", cost: 500), [:wheelchair]),
+  ]
+  lee = resident("Lee", "C", 2018)
+  others: List<Household> = [
+    accepting(resident("Kay", "F", 2019), "B"),
+    accepting(resident("Ann", "G", 2020), "E"),
+    paying(needing(applicant("Roy", 2021), [:hoist]), 500),
+    paying(needing(applicant("Sam", 2022), [:wheelchair]), 500),
+    paying(applicant("Zed", 2023), 500),
+  ]
+  with_tool(() => {
+    expect next_of(homes, [offered(lee, "A")] + others) == steps([
+      "Chain 1: wait for Lee to answer on A",
+      "Chain 2: hold F for Roy",
+      "Chain 3: hold G for Sam",
+    ])
+    expect next_of(homes, [accepting(lee, "A")] + others)
+      == steps(["Chain 1: offer C to Roy", "Chain 2: offer F to Sam", "Chain 3: offer G to Zed"])
+  })
+}
+
+test "next withdraws a swap, since no home is vacant" with scenarios {
+  households = [
+    accepting(resident("Lee", "A", 2019), "B"),
+    accepting(resident("Kay", "B", 2020), "A"),
+  ]
+  withdrawn: List<Text> = ["Withdraw B from Lee: not free", "Withdraw A from Kay: not free"]
+  with_tool(() => {
+    expect next_of([occupied("A"), occupied("B")], households)
+      == steps(["No home is vacant."], withdrawn)
+    expect next_of([], []) == steps(["No home is vacant."])
+  })
 }

@@ -1,6 +1,6 @@
 // Describes needs and plans as text for staff.
 import unicode
-import vacancy_chains { Bedroom, Chain, Link, Register }
+import vacancy_chains { Bedroom, Chain, Link, Register, Step }
 
 pub fn needs(register: Register) -> Text {
   var rows: List<List<Text>> = [["Household", "Waiting since", "Can pay", "Access", "Bedrooms"]]
@@ -72,6 +72,33 @@ fn link_table(register: Register, links: [Link]) -> Text {
 }
 
 fn hold_line(register: Register, link: Link) -> Text {
-  households = link.held_for.map(position => register.entries[position].household.id).join(", ")
+  households = names(register, link.held_for)
   "Hold {register.homes[link.home].id} until these are sure of their own offers: {households}\n"
+}
+
+fn names(register: Register, households: [Size]) -> Text {
+  households.map(position => register.entries[position].household.id).join(", ")
+}
+
+pub fn next_steps(register: Register, plan: [Chain]) -> Text {
+  var text = "Next steps on {register.date}\n" + withdrawal_lines(register, plan) + "\n"
+  if plan.is_empty() { text.add("No home is vacant.\n") }
+  for index, chain in plan {
+    text.add("Chain {index + 1}: {instruction(register, vacancy_chains.next_step(chain))}\n")
+  }
+
+  text
+}
+
+fn instruction(register: Register, step: Step) -> Text {
+  homes = register.homes
+  entries = register.entries
+  match step {
+    :offer(link) => "offer {homes[link.home].id} to {entries[link.household].household.id}"
+    :wait(link) =>
+      "wait for {entries[link.household].household.id} to answer on {homes[link.home].id}"
+    :hold(link) => "hold {homes[link.home].id} for {names(register, link.held_for)}"
+    :nobody(home) => "nobody to offer {homes[home].id} to"
+    :all_accepted => "all accepted"
+  }
 }
