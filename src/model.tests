@@ -1,5 +1,5 @@
 // Compares the planner with a slow, plain reading of the rules, on small generated trusts.
-import ./chains { plan }
+import ./chains { Status, plan }
 import ./records { Adaptation, Home, Household, Money, Records }
 import ./register { Register }
 import ./samples { adapted, applicant, date, needing, occupied, records_of, today, vacant }
@@ -114,7 +114,14 @@ pub fn AdaptedTrust.records(self) -> Records {
   records_of(homes, households)
 }
 
-pub data Offer { chain: Int, home: Text, household: Text, fallback: Text?, held_for: List<Text> }
+pub data Offer {
+  chain: Int,
+  home: Text,
+  household: Text,
+  status: Status,
+  fallback: Text? = none,
+  held_for: List<Text> = [],
+}
 
 const greatest_first: List<Adaptation> = [:hoist, :wheelchair, :level_shower, :sensory, :step_free]
 
@@ -138,8 +145,30 @@ fn queue_for(records: Records, home_id: Str, excluded: [Text]) -> List<Household
   eligible.sorted_by(household => (need_order(household), household.waiting_since))
 }
 
-// Empty homes wait in a queue, and each freed home joins the back of it.
-pub fn model_offers(records: Records) -> List<Offer> {
+fn is_eligible(records: Records, household: Household, home: Str) -> Bool {
+  queue_for(records, home, []).any(other => other.id == household.id)
+}
+
+// The vacant homes, and those that accepted offers to eligible households free from them.
+fn free_homes(records: Records) -> List<Text> {
+  var free: List<Text> = records.homes.filter(home => home.vacant).map(home => home.id), at = 0
+  while at < free.size {
+    for household in records.households {
+      offer = household.offer else continue
+      if offer.home == free[at] and offer.accepted and is_eligible(records, household, offer.home) {
+        if household.lives_in is some(freed) { free.push(freed) }
+      }
+    }
+
+    at += 1
+  }
+
+  free
+}
+
+// Empty homes wait in a queue, and each freed home joins the back of it. Every recorded offer is
+// taken to stand.
+fn take_turns(records: Records) -> List<Offer> {
   var empty = List<(Int, Text)>(), offers = List<Offer>()
   for home in records.homes.filter(each_home => each_home.vacant) {
     empty.push((empty.size, home.id))
@@ -147,46 +176,116 @@ pub fn model_offers(records: Records) -> List<Offer> {
 
   while not empty.is_empty() {
     (chain, home) = empty.remove(0)
-    queue = queue_for(records, home, offers.map(offer => offer.household))
+    queue = records.households.filter(other => other.offer?.home == home)
+      + queue_for(records, home, offers.map(offer => offer.household))
+        .filter(other => other.offer is none)
     household = queue.first() else continue
-    offers.push(Offer { chain, home, household: household.id, fallback: none, held_for: [] })
+    status: Status = match household.offer {
+      none => :proposed
+      some(offer) => if offer.accepted { :accepted } else { :unanswered }
+    }
+
+    offers.push(Offer { chain, home, household: household.id, status })
     if household.lives_in is some(freed) { empty.push((chain, freed)) }
   }
 
-  direct = offers.filter(offer => records.homes.any(home => home.id == offer.home and home.vacant))
+  offers
+}
+
+// The eligible households of greater need than the one that's offered the home, in order of
+// priority.
+pub fn greater_needs(records: Records, offer: Offer) -> List<Text> {
+  queue = queue_for(records, offer.home, [])
+  offered = queue.first_where(other => other.id == offer.household) else panic("it's eligible")
+  queue.filter(other => need_order(other) < need_order(offered)).map(other => other.id)
+}
+
+fn held_for(records: Records, offers: [Offer], offer: Offer) -> List<Text> {
+  greater_needs(records, offer).filter(id => {
+    offers.any(other => other.household == id and other.chain != offer.chain)
+      and not is_sure(records, offers, id)
+  })
+}
+
+fn is_sure(records: Records, offers: [Offer], household: Str) -> Bool {
+  at = offers.find_where(offer => offer.household == household) else return false
+  offers[at].status != :proposed
+    or (offers[..at].all(
+      earlier => earlier.chain != offers[at].chain or earlier.status == :accepted
+    ) and held_for(records, offers, offers[at]).is_empty())
+}
+
+// The records without the offers that are withdrawn.
+fn settled(records: Records) -> Records {
+  var kept = copy records
+  loop {
+    free = free_homes(kept)
+    for edit household in kept.households {
+      home = household.offer?.home else continue
+      if not (is_eligible(records, household, home) and free.has(home)) { household.offer = none }
+    }
+
+    offers = take_turns(kept)
+    contested = offers.filter(offer => {
+      offer.status != :proposed
+        and greater_needs(kept, offer).any(id => not is_sure(kept, offers, id))
+    })
+
+    first = contested.sorted_by(offer => (offer.status == :accepted, offer.chain)).first()
+      else return kept
+    for edit household in kept.households {
+      if household.id == first.household { household.offer = none }
+    }
+  }
+}
+
+// Each is as in "A from Lee: not free".
+pub fn model_withdrawals(records: Records) -> List<Text> {
+  kept = settled(records)
+  var lines = List<Text>()
+  for at, household in records.households {
+    offer = household.offer else continue
+    if kept.households[at].offer is not none { continue }
+
+    reason = if not is_eligible(records, household, offer.home) {
+      "not eligible"
+    } else if not free_homes(kept).has(offer.home) {
+      "not free"
+    } else {
+      "greater need"
+    }
+
+    lines.push("{offer.home} from {household.id}: {reason}")
+  }
+
+  lines
+}
+
+pub fn model_offers(records: Records) -> List<Offer> {
+  var offers = take_turns(settled(records))
+  sure_offers = offers.filter(offer => is_sure(records, offers, offer.household))
   for at in 0..offers.size {
     others = offers[at + 1..].filter(offer => offer.chain != offers[at].chain)
     excluded = offers[..at + 1].map(offer => offer.household) + others.map(offer => offer.household)
     answered = offers[..at + 1].filter(offer => offer.chain == offers[at].chain)
-    sure = (direct + answered).map(offer => offer.household)
+    sure_elsewhere = sure_offers.filter(offer => offer.chain != offers[at].chain)
+    safe = (sure_elsewhere + answered).map(offer => offer.household)
 
     // A household in need comes from another chain if its need is greater than every free one's.
     free = queue_for(records, offers[at].home, excluded)
-    in_greater_need = queue_for(records, offers[at].home, sure).filter(household => {
+    in_greater_need = queue_for(records, offers[at].home, safe).filter(household => {
       not household.access_needs.is_empty()
         and free.all(other => need_order(household) < need_order(other))
     })
 
     offers[at].fallback = (in_greater_need + free).first()?.id
-
-    waiting = offers
-      .filter(
-        offer => offer.chain != offers[at].chain
-          and not direct.any(first => first.home == offer.home)
-      )
-      .map(offer => offer.household)
-    queue = queue_for(records, offers[at].home, [])
-    offered =
-      queue.first_where(other => other.id == offers[at].household) else panic("it's eligible")
-    offers[at].held_for = queue
-      .filter(other => need_order(other) < need_order(offered) and waiting.has(other.id))
-      .map(other => other.id)
+    offers[at].held_for = held_for(records, offers, offers[at])
   }
 
   offers.sorted_by(offer => offer.chain)
 }
 
-fn planned_offers(records: Records) -> List<Offer> {
+pub fn planned_offers(records: Records) -> List<Offer> {
   var offers = List<Offer>()
   for number, chain in plan(Register(records, today())) {
     for link in chain.links {
@@ -194,6 +293,7 @@ fn planned_offers(records: Records) -> List<Offer> {
         chain: number,
         home: records.homes[link.home].id,
         household: records.households[link.household].id,
+        status: link.status,
         fallback: link.fallback.map(at => records.households[at].id),
         held_for: link.held_for.map(at => records.households[at].id),
       })
@@ -222,7 +322,7 @@ test "any two sets of needs are ranked as in the model" {
 }
 
 // Carries out the moves in order, and expects each to be into an empty home.
-fn carry_out(records: Records, moves: [Offer]) {
+pub fn carry_out(records: Records, moves: [Offer]) {
   var addresses = Map.of(records.households, household => (household.id, household.lives_in))
   for move in moves {
     expect not addresses.any((_, address) => address == move.home)

@@ -1,7 +1,8 @@
 // These tests run the real main on a simulated machine.
 import vacancy_chains { Home, Household, Person }
 import server/scenarios { CommandResult, run_command }
-import ../model { AdaptedTrust, Trust, model_offers }
+import ../lettings { History }
+import ../model { AdaptedTrust, Trust, model_offers, model_withdrawals }
 import ../samples {
   accepting, adapted, applicant, needing, occupied, offered, paying, records_of, resident, vacant,
 }
@@ -144,10 +145,15 @@ test "plan prints the withdrawals after its heading" with scenarios {
   })
 }
 
+fn expected_withdrawals(records: Records) -> List<Text> {
+  lines = model_withdrawals(records).map(withdrawal => "Withdraw {withdrawal}")
+  if lines.is_empty() { [] } else { [""] + lines }
+}
+
 // The lines that `plan` should print, from the model's offers, with one space between columns.
 fn expected_lines(records: Records) -> List<Text> {
   offers = model_offers(records)
-  var lines: List<Text> = ["Offers on 2027-01-06"]
+  var lines: List<Text> = ["Offers on 2027-01-06"] + expected_withdrawals(records)
   for number, vacancy in records.homes.filter(home => home.vacant) {
     moves = offers.filter(offer => offer.chain == number)
     noun = if moves.size == 1 { "household" } else { "households" }
@@ -183,6 +189,45 @@ test "plan prints the model's offers, from a generated trust's JSON" (
     run = plan_of(json.encode(records))
     expect run.exit_code == 0 and run.stderr == ""
     expect run.stdout.lines().map(line => line.words().list().join(" ")) == expected_lines(records)
+  })
+}
+
+// The lines that `next` should print, from the model's offers.
+fn expected_steps(records: Records) -> List<Text> {
+  offers = model_offers(records)
+  var lines: List<Text> = ["Next steps on 2027-01-06"] + expected_withdrawals(records) + [""]
+  for number, vacancy in records.homes.filter(home => home.vacant) {
+    var step = "nobody to offer {vacancy.id} to"
+    for move in offers.filter(offer => offer.chain == number) {
+      left = records.households.first_where(household => household.id == move.household)?.lives_in
+      step = match move.status {
+        :accepted => left.map(home => "nobody to offer {home} to") else "all accepted"
+        :unanswered => "wait for {move.household} to answer on {move.home}"
+        :proposed if move.held_for.is_empty() => "offer {move.home} to {move.household}"
+        :proposed => "hold {move.home} for {move.held_for.join(", ")}"
+      }
+
+      if move.status != :accepted { break }
+    }
+
+    lines.push("Chain {number + 1}: {step}")
+  }
+
+  lines
+}
+
+test "plan and next print what the model does, partway through a letting" (
+  trust: Trust,
+  adapted_trust: AdaptedTrust,
+  history: History,
+) with scenarios {
+  records = history.apply(each(trust.records(), adapted_trust.records()))
+  with_tool(() => {
+    input = json.encode(records)
+    expect plan_of(input).stdout.lines().map(line => line.words().list().join(" "))
+      == expected_lines(records)
+    expect run_command("next - --on 2027-01-06", input: input)
+      == CommandResult { stdout: expected_steps(records).join("\n") + "\n" }
   })
 }
 
