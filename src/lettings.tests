@@ -1,9 +1,11 @@
 // Plans generated trusts that are partway through their lettings.
 import ./chains { plan }
-import ./model { AdaptedTrust, Trust, model_offers, planned_offers }
+import ./model { AdaptedTrust, Trust, carry_out, greater_needs, model_offers, planned_offers }
 import ./records { RecordedOffer, Records }
 import ./register { Register }
 import ./samples { today }
+import ./steps { next_step }
+import ./withdrawals { Withdrawal, withdrawals }
 
 type Choice = Int where 0 <= it <= 10
 
@@ -67,4 +69,98 @@ test "the plan matches the model once offers are recorded" (trust: Trust, histor
 test "so it does where most homes are adapted" (trust: AdaptedTrust, history: History) {
   records = history.apply(trust.records())
   expect planned_offers(records) == model_offers(records)
+}
+
+fn withdrawn(records: Records) -> List<Withdrawal> {
+  register = Register(records, today())
+  withdrawals(register, plan(register))
+}
+
+fn without_withdrawn(records: Records) -> Records {
+  var cleared = copy records
+  for withdrawal in withdrawn(records) { cleared.households[withdrawal.household].offer = none }
+  cleared
+}
+
+test "a withdrawn offer counts as never recorded" (
+  trust: Trust,
+  adapted: AdaptedTrust,
+  history: History,
+) {
+  records = history.apply(each(trust.records(), adapted.records()))
+  cleared = without_withdrawn(records)
+  expect planned_offers(cleared) == planned_offers(records)
+  expect withdrawn(cleared).is_empty()
+}
+
+fn first_offers(records: Records) -> List<(Int, Text, Text)> {
+  planned_offers(records).map(offer => (offer.chain, offer.home, offer.household))
+}
+
+test "doing as next says, or hearing a yes, withdraws nothing and changes no first offer" (
+  trust: Trust,
+  adapted: AdaptedTrust,
+  history: History,
+  order: [Choice; 8],
+) {
+  var records = without_withdrawn(history.apply(each(trust.records(), adapted.records())))
+  before = first_offers(records)
+  for choice in order {
+    chains = plan(Register(records, today()))
+    match next_step(chains[choice % chains.size]) {
+      :offer(link) => record(edit records, link.household, link.home, false)
+      :wait(link) => record(edit records, link.household, link.home, true)
+      :hold(_) | :nobody(_) | :all_accepted => continue
+    }
+
+    expect withdrawn(records).is_empty()
+    expect first_offers(records) == before
+  }
+}
+
+test "staff who do as next says reach the end of every chain, whatever is held" (
+  trust: AdaptedTrust,
+  history: History,
+) {
+  var records = without_withdrawn(history.apply(trust.records()))
+  while plan(Register(records, today()))
+        .map(next_step)
+        .first_where(step => step is :offer(_) | :wait(_))
+      is some(step) {
+    if step is :offer(link) | :wait(link) {
+      record(edit records, link.household, link.home, step is :wait(_))
+    }
+  }
+
+  expect planned_offers(records).all(offer => offer.status == :accepted)
+}
+
+test "the accepted moves can be carried out alone, and so can the whole plan" (
+  trust: Trust,
+  history: History,
+) {
+  records = history.apply(trust.records())
+  offers = planned_offers(records)
+  carry_out(records, offers)
+  carry_out(records, offers.filter(offer => offer.status == :accepted))
+}
+
+test "next never gives an adapted home away from a greater need that depends on anyone's answer" (
+  trust: AdaptedTrust,
+  history: History,
+) {
+  records = history.apply(trust.records())
+  offers = planned_offers(records)
+  due = List
+    .filled_by(offers.size, at => at)
+    .filter(
+      at => offers[..at].all(
+        earlier => earlier.chain != offers[at].chain or earlier.status == :accepted
+      )
+    )
+    .map(at => offers[at])
+    .filter(offer => offer.held_for.is_empty())
+  for offer in due {
+    expect greater_needs(records, offer).all(id => due.any(other => other.household == id))
+  }
 }
