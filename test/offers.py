@@ -1,0 +1,46 @@
+#!/usr/bin/env python3
+"""Runs `next` on very large trusts with recorded offers. Arguments set the two numbers of homes."""
+import json
+import os
+import subprocess
+import sys
+
+links, hoists = map(int, sys.argv[1:]) if len(sys.argv) > 1 else (5000, 500)
+
+
+def home(name, **fields):
+    return {"id": name, "bedrooms": 1, "monthly_cost": 900, **fields}
+
+
+def household(name, **fields):
+    members = [{"name": "Kim", "born": "1980-05-01"}]
+    return {"id": name, "members": members, "waiting_since": "2020-01-01", "max_monthly_cost": 900, **fields}
+
+
+def accepting(name, offered, **fields):
+    return household(name, offer={"home": offered, "accepted": True}, **fields)
+
+
+def next_steps(homes, households):
+    records = {"sharing": {"any_sex_under": 10, "same_sex_under": 16}, "homes": homes, "households": households}
+    command = [os.environ["PROGRAM"], "next", "-", "--on", "2027-01-06"]
+    output = subprocess.run(command, input=json.dumps(records), stdout=subprocess.PIPE, text=True, check=True)
+    return [line for line in output.stdout.splitlines()[1:] if line]
+
+
+# One chain is accepted from end to end, and then its first household pulls out.
+homes = [home(f"h{n}", vacant=n == 0) for n in range(links + 1)]
+applicants = [household(f"a{n}") for n in range(links)]
+residents = [accepting(f"r{n}", f"h{n}", lives_in=f"h{n + 1}") for n in range(links)]
+assert next_steps(homes, residents + applicants) == [f"Chain 1: offer h{links} to a0"]
+
+expected = [f"Withdraw h{n} from r{n}: not free" for n in range(1, links)] + ["Chain 1: offer h0 to r1"]
+assert next_steps(homes, residents[1:] + applicants) == expected, "the chain isn't withdrawn"
+
+# Every hoist gives way to a greater need, and each withdrawal means planning again.
+homes = [home(f"h{n}", vacant=True, adaptations=["hoist"]) for n in range(hoists)]
+households = [accepting(f"a{n}", f"h{n}") for n in range(hoists)]
+households += [household(f"n{n}", access_needs=["hoist"]) for n in range(hoists)]
+expected = [f"Withdraw h{n} from a{n}: greater need" for n in range(hoists)]
+expected += [f"Chain {n + 1}: offer h{n} to n{n}" for n in range(hoists)]
+assert next_steps(homes, households) == expected, "the hoists aren't withdrawn"
