@@ -3,8 +3,8 @@ part proofs/chains
 
 import ./priority { by_priority, is_eligible, next_in_line }
 import ./promises {
-  has_greater_need, home_at, is_ahead, is_connected, is_in_priority_order, may_have,
-  needs_adaptations_of, start_at_vacancies,
+  has_greater_need, home_at, is_accepted_before, is_ahead, is_connected, is_in_priority_order,
+  may_have, needs_adaptations_of, start_at_vacancies,
 }
 import ./register { Register }
 
@@ -53,12 +53,16 @@ pub fn plan(register: Register) -> List<Chain> {
   claim promises.fallbacks_are_next_in_line(register, result)
   claim promises.holds_are_exact(register, result)
   claim promises.holds_wait_on_earlier_offers(result)
+  claim promises.no_vacancy_is_held(result)
   claim every chain in result { promises.standing_offers_are_as_recorded(register, chain) }
   claim promises.standing_offers_keep_to_need(register, result)
 
   var draft = settled_offers(register)
+  spec settled = draft
   draft.add_fallbacks(register)
+  proof fallbacks_change_nothing_else(settled, draft, register)
   proof promises.need_comes_first(register)
+  proof moves_keep_promise(draft, register)
   proof fallbacks_keep_promise(draft, register)
   proof holds_keep_promise(draft, register)
   draft.chains
@@ -67,8 +71,13 @@ pub fn plan(register: Register) -> List<Chain> {
 // Plans again until no standing offer passes over a greater need. It withdraws one at a time, since
 // the home that this frees may be all that's needed.
 fn settled_offers(register: Register) -> Draft {
+  claim result.is_complete(register) and result.is_uncontested(register)
+
   var offers = eligible_offers(register)
   loop {
+    decreases offers.count(offer => offer is not none)
+    invariant are_eligible_offers(register, offers)
+
     draft = first_offers(register, offers)
     home = draft.first_contested(register, :unanswered)
       else draft.first_contested(register, :accepted)
@@ -79,8 +88,12 @@ fn settled_offers(register: Register) -> Draft {
 
 // For each home, the household that has a recorded offer of it, if that household is eligible.
 fn eligible_offers(register: Register) -> List<Size?> {
+  claim are_eligible_offers(register, result)
+
   var offers = List<Size?>.filled(register.homes.size, none)
   for household, entry in register.entries {
+    invariant are_eligible_offers(register, offers)
+
     home = entry.offered_home else continue
     if is_eligible(register, entry, register.homes[home]) { offers[home] = household }
   }
@@ -92,28 +105,43 @@ fn eligible_offers(register: Register) -> List<Size?> {
 // offers that depend on the fewest other moves. The standing offers go in beforehand, which keeps
 // their households from any other, and a chain then sits out the rounds that they've taken.
 fn first_offers(register: Register, offers: [Size?]) -> Draft {
-  claim result.is_sound(register)
-  claim every chain in result.chains { result.is_finished(register, chain) }
+  proved require are_eligible_offers(register, offers)
+  claim result.is_complete(register)
+  claim every chain in result.chains { keeps_free_offers(chain, offers) }
 
   var draft = Draft.new(register), round = 0
-  for chain in 0..draft.chains.size { draft.add_standing_offers(register, offers, chain) }
+  for chain in 0..draft.chains.size {
+    invariant draft.is_sound(register)
+      and draft.no_chain_outgrows_offers()
+      and draft.has_only_standing_offers()
+    invariant every at, other in draft.chains {
+      if at < chain { keeps_free_offers(other, offers) } else { other.links.is_empty() }
+    }
+
+    draft.add_standing_offers(register, offers, chain)
+  }
 
   while draft.chains.any(chain => chain.links.size >= round) {
     decreases register.entries.size - round
     invariant draft.no_chain_outgrows_offers()
+    invariant every chain in draft.chains { keeps_free_offers(chain, offers) }
 
     // The offers so far keep every rule, so only the ends of the chains are still open.
     invariant draft.is_sound(register)
 
     // A chain that has fallen behind the round is finished, since offers are never taken back.
     invariant every chain in draft.chains {
-      chain.links.size == round or (chain.links.size < round and draft.is_finished(register, chain))
+      proposes_before(chain, round)
+        and (chain.links.size >= round or draft.is_finished(register, chain))
     }
 
     for chain in 0..draft.chains.size {
+      invariant draft.is_sound(register) and draft.no_chain_outgrows_offers()
+      invariant every other in draft.chains { keeps_free_offers(other, offers) }
       invariant every at, other in draft.chains {
         spec due = if at < chain { round + 1 } else { round }
-        other.links.size == due or (other.links.size < due and draft.is_finished(register, other))
+        proposes_before(other, due)
+          and (other.links.size >= due or draft.is_finished(register, other))
       }
 
       if draft.chains[chain].links.size == round { draft.extend(register, chain) }
@@ -139,7 +167,24 @@ fn Draft.new(register: Register) -> Draft {
 
 // Follows recorded offers from a vacancy. Only one that's accepted frees a home for the next.
 fn Draft.add_standing_offers(edit self, register: Register, offers: [Size?], chain: Size) {
+  proved require chain < @chains.size and @chains[chain].links.is_empty()
+  proved require @is_sound(register) and @no_chain_outgrows_offers() and @has_only_standing_offers()
+  proved require are_eligible_offers(register, offers)
+  claim @is_sound(register) and @no_chain_outgrows_offers() and @has_only_standing_offers()
+  claim @chains.size == old @chains.size and keeps_free_offers(@chains[chain], offers)
+  claim every at, other in @chains { at == chain or other == (old @chains)[at] }
+
   while @chains[chain].unfilled is some(home) and offers[home] is some(household) {
+    decreases register.entries.size - @chains[chain].links.size
+    invariant @chains.size == old @chains.size
+    invariant @is_sound(register) and @no_chain_outgrows_offers() and @has_only_standing_offers()
+    invariant every at, other in @chains { at == chain or other == (old @chains)[at] }
+    invariant every link in @chains[chain].links {
+      link.status == :accepted and link.home < offers.size and offers[link.home] is not none
+    }
+
+    proof end_is_not_offered(self, register, chain)
+    prove @places[household] is none
     is_accepted = register.entries[household].household.offer is some(offer) and offer.accepted
     status: Status = if is_accepted { :accepted } else { :unanswered }
     @add_link(register, chain, Link { home, household, status })
@@ -151,14 +196,14 @@ fn Draft.add_standing_offers(edit self, register: Register, offers: [Size?], cha
 fn Draft.extend(edit self, register: Register, chain: Size) {
   proved require chain < @chains.size and @is_sound(register)
   proved require every at, other in @chains {
-    other.links.size <= @chains[chain].links.size + Int(at < chain)
+    proposes_before(other, @chains[chain].links.size + Int(at < chain))
   }
 
   claim @is_sound(register) and @chains.size == old @chains.size
   claim if (old self).no_chain_outgrows_offers() { @no_chain_outgrows_offers() }
   claim every at, other in @chains { at == chain or other == (old @chains)[at] }
   claim every at, place in old @places { place is none or @places[at] == place }
-  claim @chains[chain].links.size == (old @chains)[chain].links.size + 1
+  claim adds_proposal(@chains[chain], (old @chains)[chain])
     or (@chains[chain] == (old @chains)[chain] and @is_finished(register, @chains[chain]))
 
   home = @chains[chain].unfilled else return
@@ -170,6 +215,18 @@ fn Draft.extend(edit self, register: Register, chain: Size) {
 }
 
 fn Draft.add_link(edit self, register: Register, chain: Size, take link: Link) {
+  proved require chain < @chains.size and @is_sound(register)
+  proved require link.household < @places.size and @places[link.household] is none
+  proved require @chains[chain].unfilled == link.home
+  proved require @is_fair(register, link, chain, @chains[chain].links.size)
+  proved require link.status == :proposed
+    or is_accepted_before(@chains[chain], @chains[chain].links.size)
+  claim @is_sound(register) and @chains.size == old @chains.size
+  claim if (old self).no_chain_outgrows_offers() { @no_chain_outgrows_offers() }
+  claim every at, other in @chains { at == chain or other == (old @chains)[at] }
+  claim every at, place in old @places { place is none or @places[at] == place }
+  claim @chains[chain].links == (old @chains)[chain].links + [link]
+
   is_sure =
     link.held_for.is_empty() and @chains[chain].links.all(earlier => earlier.status == :accepted)
   @places[link.household] = Place { chain, link: @chains[chain].links.size, is_sure }
@@ -242,6 +299,10 @@ fn Draft.holds_for(self, register: Register, home: Size, offered: Size, chain: S
 
 // Whether an eligible household of greater need than the link's has no sure offer.
 fn Draft.is_contested(self, register: Register, link: Link) -> Bool {
+  proved require link.home < register.homes.size and link.household < register.entries.size
+  proved require @places.size == register.entries.size
+  claim result == not @greater_needs_are_sure(register, link)
+
   if register.homes[link.home].adaptations.is_empty() { return false }
 
   for position, entry in register.entries {
@@ -257,6 +318,21 @@ fn Draft.is_contested(self, register: Register, link: Link) -> Bool {
 
 // Returns the home of the first contested link that has this status.
 fn Draft.first_contested(self, register: Register, status: Status) -> Size? {
+  proved require @is_sound(register)
+  claim if result is some(home) {
+    any chain in @chains {
+      any link in chain.links {
+        link.home == home and link.status == status and not @greater_needs_are_sure(register, link)
+      }
+    }
+  } else {
+    every chain in @chains {
+      every link in chain.links {
+        link.status != status or @greater_needs_are_sure(register, link)
+      }
+    }
+  }
+
   for chain in @chains {
     for link in chain.links {
       if link.status == status and @is_contested(register, link) { return link.home }

@@ -1,6 +1,6 @@
 // The words that the planner's claims use. They're written apart from the code that they judge.
 // A household is a position in the register's entries, and a home is one in its homes.
-import ./chains { Chain }
+import ./chains { Chain, Link, Status }
 import ./register { Register }
 
 pub spec fn meets_needs(register: Register, household: Int, home: Int) -> Bool {
@@ -100,16 +100,18 @@ pub spec fn is_accepted_before(chain: Chain, link: Int) -> Bool {
   every at, earlier in chain.links { at >= link or earlier.status == :accepted }
 }
 
-// A link only stands if staff recorded that offer and that answer, and its home is free.
+// Staff recorded this offer, with this answer.
+pub spec fn is_as_recorded(register: Register, link: Link) -> Bool {
+  entry = register.entries.get(link.household) else return false
+  offer = entry.household.offer else return false
+  entry.offered_home == link.home
+    and link.status == if offer.accepted { Status.accepted } else { Status.unanswered }
+}
+
+// A link only stands if it was recorded, and accepted offers lead to its home from the vacancy.
 pub spec fn standing_offers_are_as_recorded(register: Register, chain: Chain) -> Bool {
   every at, link in chain.links {
-    if link.status != :proposed {
-      is_accepted_before(chain, at)
-        and register.entries.get(link.household) is some(entry)
-        and entry.offered_home == link.home
-        and entry.household.offer is some(offer)
-        and offer.accepted == (link.status == :accepted)
-    }
+    link.status == :proposed or (is_as_recorded(register, link) and is_accepted_before(chain, at))
   }
 }
 
@@ -346,6 +348,11 @@ pub spec fn holds_are_exact(register: Register, chains: [Chain]) -> Bool {
       }
     }
   }
+}
+
+// So every offer of a vacant home is sure.
+pub spec fn no_vacancy_is_held(chains: [Chain]) -> Bool {
+  every chain in chains { chain.links.is_empty() or chain.links[0].held_for.is_empty() }
 }
 
 // A hold only waits on offers that come before its own link, in the order of links and then of

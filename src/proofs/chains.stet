@@ -5,8 +5,14 @@ spec fn Draft.is_sound(self, register: Register) -> Bool {
   @places.size == register.entries.size
     and @places_match()
     and start_at_vacancies(register, @chains)
-    and (every chain in @chains { is_connected(register, chain) })
-    and @follows_priority(register)
+    and (every chain in @chains { is_connected(register, chain) and stands_on_accepted(chain) })
+    and every c, chain in @chains {
+      every at, link in chain.links { @is_fair(register, link, c, at) }
+    }
+}
+
+spec fn Draft.is_complete(self, register: Register) -> Bool {
+  @is_sound(register) and every chain in @chains { @is_finished(register, chain) }
 }
 
 // `places` says exactly where each household is in `chains`.
@@ -17,6 +23,7 @@ spec fn Draft.places_match(self) -> Bool {
         and @places[link.household] is some(place)
         and place.chain == c
         and place.link == l
+        and place.is_sure == promises.is_sure(chain, l)
     }
   })
     and every household, offer in @places {
@@ -28,16 +35,114 @@ spec fn Draft.places_match(self) -> Bool {
     }
 }
 
-spec fn Draft.follows_priority(self, register: Register) -> Bool {
-  every c, chain in @chains {
-    every at, link in chain.links {
-      may_have(register, link.household, link.home) and every other, offer in @places {
-        if may_have(register, other, link.home) and is_ahead(register, other, link.household) {
-          offer is some(place) and (place.link < at or (place.link == at and place.chain < c))
-        }
-      }
+spec fn stands_on_accepted(chain: Chain) -> Bool {
+  every at, link in chain.links { link.status == :proposed or is_accepted_before(chain, at) }
+}
+
+// The rules for the link at one turn. No later turn can break them.
+spec fn Draft.is_fair(self, register: Register, link: Link, chain: Size, at: Size) -> Bool {
+  may_have(register, link.household, link.home)
+    and (at > 0 or link.held_for.is_empty())
+    and if link.status == :proposed {
+      @follows_priority(register, link, chain, at)
+        and @are_holds(register, link.home, link.household, chain, link.held_for)
+    } else {
+      link.held_for.is_empty() and promises.is_as_recorded(register, link)
+    }
+}
+
+spec fn Draft.follows_priority(
+  self,
+  register: Register,
+  link: Link,
+  chain: Size,
+  at: Size,
+) -> Bool {
+  every other, offer in @places {
+    if may_have(register, other, link.home) and is_ahead(register, other, link.household) {
+      offer is some(place)
+        and (@is_standing(place) or place.link < at or (place.link == at and place.chain < chain))
     }
   }
+}
+
+spec fn Draft.is_standing(self, place: Place) -> Bool {
+  place.chain < @chains.size
+    and place.link < @chains[place.chain].links.size
+    and @chains[place.chain].links[place.link].status != :proposed
+}
+
+spec fn Draft.has_only_standing_offers(self) -> Bool {
+  every chain in @chains { proposes_before(chain, 0) }
+}
+
+// The chain has no proposed offer at this round or a later one.
+spec fn proposes_before(chain: Chain, round: Int) -> Bool {
+  every at, link in chain.links { link.status != :proposed or at < round }
+}
+
+spec fn adds_proposal(after: Chain, before: Chain) -> Bool {
+  spec size = before.links.size
+  after.links.size == size + 1
+    and (every at, link in before.links { after.links[at] == link })
+    and after.links[size].status == :proposed
+    and before.unfilled == after.links[size].home
+}
+
+spec fn are_eligible_offers(register: Register, offers: [Size?]) -> Bool {
+  offers.size == register.homes.size and every home, offer in offers {
+    if offer is some(household) {
+      may_have(register, household, home) and register.entries[household].offered_home == home
+    }
+  }
+}
+
+// Of the homes that accepted offers lead to, just those in `offers` have a standing offer.
+spec fn keeps_free_offers(chain: Chain, offers: [Size?]) -> Bool {
+  (every at, link in chain.links {
+    if is_accepted_before(chain, at) {
+      link.home < offers.size and (link.status == :proposed) == (offers[link.home] is none)
+    }
+  })
+    and if is_accepted_before(chain, chain.links.size) and chain.unfilled is some(home) {
+      home < offers.size and offers[home] is none
+    }
+}
+
+// The home at the end of a chain isn't in any link, since it's only freed once.
+proof fn end_is_not_offered(draft: Draft, register: Register, chain: Size) {
+  require draft.places_match(),
+    start_at_vacancies(register, draft.chains),
+    chain < draft.chains.size
+  require every other in draft.chains { is_connected(register, other) }
+  claim every other in draft.chains {
+    every link in other.links { draft.chains[chain].unfilled != link.home }
+  }
+}
+
+spec fn Draft.greater_needs_are_sure(self, register: Register, link: Link) -> Bool {
+  every other, offer in @places {
+    if may_have(register, other, link.home) and has_greater_need(register, other, link.household) {
+      offer is some(place) and place.is_sure
+    }
+  }
+}
+
+spec fn Draft.is_uncontested(self, register: Register) -> Bool {
+  every chain in @chains {
+    every link in chain.links {
+      link.status == :proposed or @greater_needs_are_sure(register, link)
+    }
+  }
+}
+
+proof fn moves_keep_promise(draft: Draft, register: Register) {
+  require draft.is_complete(register)
+  claim promises.nothing_is_offered_twice(draft.chains)
+  claim every chain in draft.chains { promises.displaces_nobody(register, chain) }
+  claim promises.offers_follow_priority(register, draft.chains)
+  claim promises.no_home_is_wasted(register, draft.chains)
+  claim every chain in draft.chains { promises.standing_offers_are_as_recorded(register, chain) }
 }
 
 // Nobody is left who could take the home at the end of the chain.
@@ -118,15 +223,6 @@ proof fn fallbacks_keep_promise(draft: Draft, register: Register) {
   claim promises.fallbacks_keep_to_greatest_need(register, draft.chains)
 }
 
-// The first `count` links of the chain have their holds.
-spec fn Draft.has_holds(self, register: Register, chain: Size, count: Int) -> Bool {
-  chain < @chains.size and every at, link in @chains[chain].links {
-    if at < count {
-      @are_holds(register, link.home, link.household, chain, link.held_for)
-    }
-  }
-}
-
 // The promises about a link's holds, in terms of `places`.
 spec fn Draft.are_holds(
   self,
@@ -157,9 +253,9 @@ spec fn Draft.is_held_for(
 
 // A greater need was offered a home first. Either that offer is sure, or it waits on another chain.
 proof fn holds_keep_promise(draft: Draft, register: Register) {
-  require draft.places_match(), draft.places.size == register.entries.size
-  require draft.follows_priority(register)
-  require every at, chain in draft.chains { draft.has_holds(register, at, chain.links.size) }
+  require draft.is_sound(register), draft.is_uncontested(register)
+  claim promises.standing_offers_keep_to_need(register, draft.chains)
+  claim promises.no_vacancy_is_held(draft.chains)
   claim promises.holds_are_exact(register, draft.chains)
   claim promises.holds_wait_on_earlier_offers(draft.chains)
   claim promises.greater_need_is_sure_or_held(register, draft.chains)
@@ -170,7 +266,16 @@ spec fn has_same_moves(a: [Chain], b: [Chain]) -> Bool {
     chain.unfilled == b[c].unfilled
       and chain.links.size == b[c].links.size
       and every l, link in chain.links {
-        link.home == b[c].links[l].home and link.household == b[c].links[l].household
+        link.home == b[c].links[l].home
+          and link.household == b[c].links[l].household
+          and link.status == b[c].links[l].status
+          and link.held_for == b[c].links[l].held_for
       }
   }
+}
+
+proof fn fallbacks_change_nothing_else(before: Draft, after: Draft, register: Register) {
+  require before.is_complete(register), before.is_uncontested(register)
+  require after.places == before.places, has_same_moves(after.chains, before.chains)
+  claim after.is_complete(register) and after.is_uncontested(register)
 }
