@@ -56,15 +56,17 @@ pub fn plan(register: Register) -> List<Chain> {
   claim promises.no_vacancy_is_held(result)
   claim every chain in result { promises.standing_offers_are_as_recorded(register, chain) }
   claim promises.standing_offers_keep_to_need(register, result)
+  claim promises.free_offers_only_give_way_to_need(register, result)
 
   var draft = settled_offers(register)
   spec settled = draft
   draft.add_fallbacks(register)
   proof fallbacks_change_nothing_else(settled, draft, register)
-  proof promises.need_comes_first(register)
+  proof same_moves_keep_offers(settled.chains, draft.chains, register)
   proof moves_keep_promise(draft, register)
   proof fallbacks_keep_promise(draft, register)
   proof holds_keep_promise(draft, register)
+  proof adapted_homes_keep_promise(draft, register)
   draft.chains
 }
 
@@ -72,11 +74,17 @@ pub fn plan(register: Register) -> List<Chain> {
 // the home that this frees may be all that's needed.
 fn settled_offers(register: Register) -> Draft {
   claim result.is_complete(register) and result.is_uncontested(register)
+  claim promises.free_offers_only_give_way_to_need(register, result.chains)
 
   var offers = eligible_offers(register)
   loop {
     decreases offers.count(offer => offer is not none)
     invariant are_eligible_offers(register, offers)
+    invariant every household, entry in register.entries {
+      if entry.offered_home is some(home) and may_have(register, household, home) {
+        offers[home] == household or promises.is_wanted_by_greater_need(register, household, home)
+      }
+    }
 
     draft = first_offers(register, offers)
     home = draft.first_contested(register, :unanswered)
@@ -89,6 +97,11 @@ fn settled_offers(register: Register) -> Draft {
 // For each home, the household that has a recorded offer of it, if that household is eligible.
 fn eligible_offers(register: Register) -> List<Size?> {
   claim are_eligible_offers(register, result)
+  claim every household, entry in register.entries {
+    if entry.offered_home is some(home) and may_have(register, household, home) {
+      result[home] == household
+    }
+  }
 
   var offers = List<Size?>.filled(register.homes.size, none)
   for household, entry in register.entries {

@@ -159,7 +159,7 @@ pub proof fn need_comes_first(register: Register) {
         if needs_adaptations_of(register, a, home)
             and may_have(register, b, home)
             and not needs_adaptations_of(register, b, home) {
-          is_ahead(register, a, b)
+          has_greater_need(register, a, b) and is_ahead(register, a, b)
         }
       }
     }
@@ -365,6 +365,33 @@ pub spec fn holds_wait_on_earlier_offers(chains: [Chain]) -> Bool {
           if link.held_for.has(awaited.household) { l < at or (l == at and d < c) }
         }
       }
+    }
+  }
+}
+
+// The home is vacant, or is freed by a chain of accepted offers from a vacancy.
+pub spec fn is_free(chains: [Chain], home: Int) -> Bool {
+  any chain in chains {
+    (any at, link in chain.links { link.home == home and is_accepted_before(chain, at) })
+      or (chain.unfilled is some(last)
+        and last == home
+        and is_accepted_before(chain, chain.links.size))
+  }
+}
+
+pub spec fn is_wanted_by_greater_need(register: Register, household: Int, home: Int) -> Bool {
+  any rival in 0..register.entries.size {
+    may_have(register, rival, home) and has_greater_need(register, rival, household)
+  }
+}
+
+// An eligible household keeps its offer of a free home, unless a greater need is eligible too.
+pub spec fn free_offers_only_give_way_to_need(register: Register, chains: [Chain]) -> Bool {
+  every household, entry in register.entries {
+    if entry.offered_home is some(home)
+        and may_have(register, household, home)
+        and is_free(chains, home) {
+      has_standing_offer(chains, household) or is_wanted_by_greater_need(register, household, home)
     }
   }
 }

@@ -1,5 +1,7 @@
 // What staff should do next in a chain.
 import ./chains { Chain, Link }
+import ./promises { has_greater_need, has_sure_offer, is_accepted_before, may_have }
+import ./register { Register }
 
 // The first three are about the first link that isn't accepted.
 pub type Step =
@@ -9,11 +11,40 @@ pub type Step =
   | nobody(home: Size)  // Every link is accepted, and this home is left empty.
   | all_accepted
 
+pub spec fn is_first_not_accepted(chain: Chain, link: Link) -> Bool {
+  link.status != :accepted
+    and any at, other in chain.links { other == link and is_accepted_before(chain, at) }
+}
+
 pub fn next_step(chain: Chain) -> Step {
+  claim match result {
+    :offer(link) =>
+      is_first_not_accepted(chain, link) and link.status == :proposed and link.held_for.is_empty()
+    :wait(link) => is_first_not_accepted(chain, link) and link.status == :unanswered
+    :hold(link) => is_first_not_accepted(chain, link)
+      and link.status == :proposed
+      and not link.held_for.is_empty()
+    :nobody(home) => is_accepted_before(chain, chain.links.size) and chain.unfilled == home
+    :all_accepted => is_accepted_before(chain, chain.links.size) and chain.unfilled is none
+  }
+
   link = chain.links.first_where(link => link.status != :accepted) else {
     return if chain.unfilled is some(home) { :nobody(home) } else { :all_accepted }
   }
 
   if link.status == :unanswered { return :wait(link) }
   if link.held_for.is_empty() { :offer(link) } else { :hold(link) }
+}
+
+// Staff are never asked to give a home away while a greater need could be left with nothing.
+pub proof fn asked_offers_keep_to_need(register: Register, chain: Size) {
+  spec planned = chains.plan(register)
+  claim if chain < planned.size and next_step(planned[chain]) is :offer(link) {
+    every household in 0..register.entries.size {
+      if may_have(register, household, link.home)
+          and has_greater_need(register, household, link.household) {
+        has_sure_offer(planned, household)
+      }
+    }
+  }
 }

@@ -261,6 +261,15 @@ proof fn holds_keep_promise(draft: Draft, register: Register) {
   claim promises.greater_need_is_sure_or_held(register, draft.chains)
 }
 
+// A household that needs the home's adaptations has a greater need than any that doesn't.
+proof fn adapted_homes_keep_promise(draft: Draft, register: Register) {
+  require draft.is_sound(register), draft.is_uncontested(register)
+  require every at, chain in draft.chains { draft.has_fallbacks(register, at, chain.links.size) }
+  claim promises.adapted_homes_go_to_need(register, draft.chains)
+
+  promises.need_comes_first(register)
+}
+
 spec fn has_same_moves(a: [Chain], b: [Chain]) -> Bool {
   a.size == b.size and every c, chain in a {
     chain.unfilled == b[c].unfilled
@@ -278,4 +287,20 @@ proof fn fallbacks_change_nothing_else(before: Draft, after: Draft, register: Re
   require before.is_complete(register), before.is_uncontested(register)
   require after.places == before.places, has_same_moves(after.chains, before.chains)
   claim after.is_complete(register) and after.is_uncontested(register)
+}
+
+proof fn same_moves_keep_offers(before: [Chain], after: [Chain], register: Register) {
+  require has_same_moves(after, before),
+    promises.free_offers_only_give_way_to_need(register, before)
+  claim promises.free_offers_only_give_way_to_need(register, after)
+
+  prove every home: Size {
+    if promises.is_free(after, home) { promises.is_free(before, home) }
+  }
+
+  prove every household: Size {
+    if promises.has_standing_offer(before, household) {
+      promises.has_standing_offer(after, household)
+    }
+  }
 }
