@@ -1,5 +1,5 @@
 // Offers each vacant home, and then each home that those moves would free.
-part proofs/chains
+part proofs/chains, proofs/recording
 
 import ./priority { by_priority, is_eligible, next_in_line }
 import ./promises {
@@ -58,16 +58,48 @@ pub fn plan(register: Register) -> List<Chain> {
   claim promises.standing_offers_keep_to_need(register, result)
   claim promises.free_offers_only_give_way_to_need(register, result)
 
+  // These two serve `recording_changes_no_offer`.
+  claim settled_offers(register) returns _
+  claim has_same_moves(result, settled_offers(register).chains)
+
   var draft = settled_offers(register)
-  spec settled = draft
+  spec moves = draft
   draft.add_fallbacks(register)
-  proof fallbacks_change_nothing_else(settled, draft, register)
-  proof same_moves_keep_offers(settled.chains, draft.chains, register)
+  proof fallbacks_change_nothing_else(moves, draft, register)
+  proof same_moves_keep_offers(moves.chains, draft.chains, register)
   proof moves_keep_promise(draft, register)
   proof fallbacks_keep_promise(draft, register)
   proof holds_keep_promise(draft, register)
   proof adapted_homes_keep_promise(draft, register)
   draft.chains
+}
+
+// When nothing is withdrawn, recording an offer that's due, or a yes to one, withdraws nothing and
+// changes no first offer.
+pub proof fn recording_changes_no_offer(before: Register, after: Register, link: Link) {
+  spec planned = plan(before)
+  spec replanned = plan(after)
+  spec applies = promises.withdraws_nothing(before, planned)
+    and promises.is_due(planned, link)
+    and promises.records_step(before, after, link)
+  claim if applies {
+    promises.withdraws_nothing(after, replanned) and promises.have_same_offers(planned, replanned)
+  }
+
+  if applies {
+    spec offers = eligible_offers(after)
+    spec replan = Replan {
+      before,
+      was: settled_offers(before),
+      after,
+      now: first_offers(after, offers),
+    }
+
+    first_draft_keeps_eligible_offers(replan.now, after, offers)
+    step_records_no_other_offer(replan, planned, link)
+    replan_changes_nothing(replan)
+    prove has_same_moves(replanned, replan.now.chains)
+  }
 }
 
 // Plans again until no standing offer passes over a greater need. It withdraws one at a time, since
@@ -76,10 +108,18 @@ fn settled_offers(register: Register) -> Draft {
   claim result.is_complete(register) and result.is_uncontested(register)
   claim promises.free_offers_only_give_way_to_need(register, result.chains)
 
+  // If the plan that keeps every offer passes over nobody, that's the plan.
+  spec first = first_offers(register, eligible_offers(register))
+  claim first_offers(register, eligible_offers(register)) returns _
+  claim if first.is_uncontested(register) { result == first }
+
   var offers = eligible_offers(register)
   loop {
     decreases offers.count(offer => offer is not none)
     invariant are_eligible_offers(register, offers)
+    invariant offers == eligible_offers(register)
+      or (first_offers(register, eligible_offers(register)) returns _
+        and not first.is_uncontested(register))
     invariant every household, entry in register.entries {
       if entry.offered_home is some(home) and may_have(register, household, home) {
         offers[home] == household or promises.is_wanted_by_greater_need(register, household, home)
@@ -143,9 +183,9 @@ fn first_offers(register: Register, offers: [Size?]) -> Draft {
     invariant draft.is_sound(register)
 
     // A chain that has fallen behind the round is finished, since offers are never taken back.
-    invariant every chain in draft.chains {
+    invariant every at, chain in draft.chains {
       proposes_before(chain, round)
-        and (chain.links.size >= round or draft.is_finished(register, chain))
+        and (chain.links.size >= round or draft.is_finished(register, at))
     }
 
     for chain in 0..draft.chains.size {
@@ -153,8 +193,7 @@ fn first_offers(register: Register, offers: [Size?]) -> Draft {
       invariant every other in draft.chains { keeps_free_offers(other, offers) }
       invariant every at, other in draft.chains {
         spec due = if at < chain { round + 1 } else { round }
-        proposes_before(other, due)
-          and (other.links.size >= due or draft.is_finished(register, other))
+        proposes_before(other, due) and (other.links.size >= due or draft.is_finished(register, at))
       }
 
       if draft.chains[chain].links.size == round { draft.extend(register, chain) }
@@ -217,7 +256,7 @@ fn Draft.extend(edit self, register: Register, chain: Size) {
   claim every at, other in @chains { at == chain or other == (old @chains)[at] }
   claim every at, place in old @places { place is none or @places[at] == place }
   claim adds_proposal(@chains[chain], (old @chains)[chain])
-    or (@chains[chain] == (old @chains)[chain] and @is_finished(register, @chains[chain]))
+    or (@chains[chain] == (old @chains)[chain] and @is_finished(register, chain))
 
   home = @chains[chain].unfilled else return
   household = next_in_line(register, home, @places.map(offer => offer is none)) else return

@@ -1,6 +1,7 @@
 // Plans generated trusts that are partway through their lettings.
 import ./chains { plan }
 import ./model { AdaptedTrust, Trust, carry_out, greater_needs, model_offers, planned_offers }
+import ./promises
 import ./records { RecordedOffer, Records }
 import ./register { Register }
 import ./samples { today }
@@ -106,11 +107,14 @@ test "doing as next says, or hearing a yes, withdraws nothing and changes no fir
   var records = without_withdrawn(history.apply(each(trust.records(), adapted.records())))
   before = first_offers(records)
   for choice in order {
-    chains = plan(Register(records, today()))
-    match next_step(chains[choice % chains.size]) {
-      :offer(link) => record(edit records, link.household, link.home, false)
-      :wait(link) => record(edit records, link.household, link.home, true)
-      :hold(_) | :nobody(_) | :all_accepted => continue
+    register = Register(records, today())
+    chains = plan(register)
+    step = next_step(chains[choice % chains.size])
+    if step is :offer(link) | :wait(link) {
+      record(edit records, link.household, link.home, step is :wait(_))
+
+      // The proof speaks of registers, so this ties it to what staff do to the records.
+      claim promises.records_step(register, Register(records, today()), link)
     }
 
     expect withdrawn(records).is_empty()

@@ -1,7 +1,8 @@
 // The words that the planner's claims use. They're written apart from the code that they judge.
 // A household is a position in the register's entries, and a home is one in its homes.
 import ./chains { Chain, Link, Status }
-import ./register { Register }
+import ./records { Household }
+import ./register { Entry, Register }
 
 pub spec fn meets_needs(register: Register, household: Int, home: Int) -> Bool {
   entry = register.entries.get(household) else return false
@@ -54,13 +55,17 @@ pub spec fn home_at(chain: Chain, link: Int) -> Size? {
   if chain.links.get(link) is some(move) { move.home } else { chain.unfilled }
 }
 
-// Each chain starts at a different vacant home, and each vacant home starts one.
+// Each chain starts at a vacant home, and each vacant home starts one, in the order listed.
 pub spec fn start_at_vacancies(register: Register, chains: [Chain]) -> Bool {
   (every chain in chains {
     home_at(chain, 0) is some(home) and home < register.homes.size and register.homes[home].vacant
   })
     and (every c in 0..chains.size {
-      every d in 0..c { home_at(chains[c], 0) != home_at(chains[d], 0) }
+      every d in 0..c {
+        home_at(chains[d], 0) is some(earlier)
+          and home_at(chains[c], 0) is some(later)
+          and earlier < later
+      }
     })
     and every at, home in register.homes {
       if home.vacant {
@@ -394,4 +399,48 @@ pub spec fn free_offers_only_give_way_to_need(register: Register, chains: [Chain
       has_standing_offer(chains, household) or is_wanted_by_greater_need(register, household, home)
     }
   }
+}
+
+pub spec fn withdraws_nothing(register: Register, chains: [Chain]) -> Bool {
+  every household, entry in register.entries {
+    entry.offered_home is none or has_standing_offer(chains, household)
+  }
+}
+
+// The link is the first in its chain that isn't accepted, and its home isn't held.
+pub spec fn is_due(chains: [Chain], link: Link) -> Bool {
+  link.status != :accepted and link.held_for.is_empty() and any chain in chains {
+    any at, other in chain.links { other == link and is_accepted_before(chain, at) }
+  }
+}
+
+// `after` is `before` with the link's offer recorded, or with a yes if it was recorded already.
+pub spec fn records_step(before: Register, after: Register, link: Link) -> Bool {
+  identical(after.homes, before.homes)
+    and after.max_spare_bedrooms == before.max_spare_bedrooms
+    and after.entries.size == before.entries.size
+    and every position, entry in before.entries {
+      spec updated = after.entries[position]
+      if position == link.household {
+        updated.offered_home == link.home
+          and updated.household.offer?.accepted == (link.status == :unanswered)
+          and identical(entry, Entry {
+            ..updated,
+            offered_home: entry.offered_home,
+            household: Household { ..updated.household, offer: entry.household.offer },
+          })
+      } else {
+        identical(entry, updated)
+      }
+    }
+}
+
+pub spec fn has_same_offers(a: Chain, b: Chain) -> Bool {
+  a.unfilled == b.unfilled and a.links.size == b.links.size and every at, link in a.links {
+    link.home == b.links[at].home and link.household == b.links[at].household
+  }
+}
+
+pub spec fn have_same_offers(a: [Chain], b: [Chain]) -> Bool {
+  a.size == b.size and every c, chain in a { has_same_offers(chain, b[c]) }
 }

@@ -48,3 +48,11 @@ pub proof fn asked_offers_keep_to_need(register: Register, chain: Size) {
     }
   }
 }
+
+// So `recording_changes_no_offer` covers each offer that's asked for, and each yes that's awaited.
+pub proof fn asked_offers_are_due(register: Register, chain: Size) {
+  spec planned = chains.plan(register)
+  claim if chain < planned.size and next_step(planned[chain]) is :offer(link) | :wait(link) {
+    promises.is_due(planned, link)
+  }
+}

@@ -12,7 +12,7 @@ spec fn Draft.is_sound(self, register: Register) -> Bool {
 }
 
 spec fn Draft.is_complete(self, register: Register) -> Bool {
-  @is_sound(register) and every chain in @chains { @is_finished(register, chain) }
+  @is_sound(register) and every chain in 0..@chains.size { @is_finished(register, chain) }
 }
 
 // `places` says exactly where each household is in `chains`.
@@ -60,10 +60,15 @@ spec fn Draft.follows_priority(
 ) -> Bool {
   every other, offer in @places {
     if may_have(register, other, link.home) and is_ahead(register, other, link.household) {
-      offer is some(place)
-        and (@is_standing(place) or place.link < at or (place.link == at and place.chain < chain))
+      @is_placed_by(offer, chain, at)
     }
   }
+}
+
+// The offer is a standing one, or its turn came before this link's.
+spec fn Draft.is_placed_by(self, offer: Place?, chain: Int, at: Int) -> Bool {
+  place = offer else return false
+  @is_standing(place) or place.link < at or (place.link == at and place.chain < chain)
 }
 
 spec fn Draft.is_standing(self, place: Place) -> Bool {
@@ -145,11 +150,12 @@ proof fn moves_keep_promise(draft: Draft, register: Register) {
   claim every chain in draft.chains { promises.standing_offers_are_as_recorded(register, chain) }
 }
 
-// Nobody is left who could take the home at the end of the chain.
-spec fn Draft.is_finished(self, register: Register, chain: Chain) -> Bool {
-  home = chain.unfilled else return true
+// Nobody was left who could take the home at the end of the chain, when its turn came.
+spec fn Draft.is_finished(self, register: Register, chain: Int) -> Bool {
+  last = @chains.get(chain) else return false
+  home = last.unfilled else return true
   every household, offer in @places {
-    if may_have(register, household, home) { offer is not none }
+    if may_have(register, household, home) { @is_placed_by(offer, chain, last.links.size) }
   }
 }
 
