@@ -116,7 +116,6 @@ fn settled_offers(register: Register) -> Draft {
   var offers = eligible_offers(register)
   loop {
     decreases offers.count(offer => offer is not none)
-    invariant are_eligible_offers(register, offers)
     invariant offers == eligible_offers(register)
       or (first_offers(register, eligible_offers(register)) returns _
         and not first.is_uncontested(register))
@@ -164,9 +163,6 @@ fn first_offers(register: Register, offers: [Size?]) -> Draft {
 
   var draft = Draft.new(register), round = 0
   for chain in 0..draft.chains.size {
-    invariant draft.is_sound(register)
-      and draft.no_chain_outgrows_offers()
-      and draft.has_only_standing_offers()
     invariant every at, other in draft.chains {
       if at < chain { keeps_free_offers(other, offers) } else { other.links.is_empty() }
     }
@@ -176,8 +172,6 @@ fn first_offers(register: Register, offers: [Size?]) -> Draft {
 
   while draft.chains.any(chain => chain.links.size >= round) {
     decreases register.entries.size - round
-    invariant draft.no_chain_outgrows_offers()
-    invariant every chain in draft.chains { keeps_free_offers(chain, offers) }
 
     // The offers so far keep every rule, so only the ends of the chains are still open.
     invariant draft.is_sound(register)
@@ -228,9 +222,7 @@ fn Draft.add_standing_offers(edit self, register: Register, offers: [Size?], cha
 
   while @chains[chain].unfilled is some(home) and offers[home] is some(household) {
     decreases register.entries.size - @chains[chain].links.size
-    invariant @chains.size == old @chains.size
     invariant @is_sound(register) and @no_chain_outgrows_offers() and @has_only_standing_offers()
-    invariant every at, other in @chains { at == chain or other == (old @chains)[at] }
     invariant every link in @chains[chain].links {
       link.status == :accepted and link.home < offers.size and offers[link.home] is not none
     }

@@ -78,10 +78,7 @@ fn keeps_offer_to(chain: Chain, household: Size) -> Bool {
 fn frees(chain: Chain, home: Size) -> Bool {
   claim result == is_free([chain], home)
 
-  for at, link in chain.links {
-    invariant is_accepted_before(chain, at)
-    invariant every earlier in 0..at { chain.links[earlier].home != home }
-
+  for link in chain.links {
     if link.home == home { return true }
     if link.status != :accepted { return false }
   }

@@ -299,14 +299,4 @@ proof fn same_moves_keep_offers(before: [Chain], after: [Chain], register: Regis
   require has_same_moves(after, before),
     promises.free_offers_only_give_way_to_need(register, before)
   claim promises.free_offers_only_give_way_to_need(register, after)
-
-  prove every home: Size {
-    if promises.is_free(after, home) { promises.is_free(before, home) }
-  }
-
-  prove every household: Size {
-    if promises.has_standing_offer(before, household) {
-      promises.has_standing_offer(after, household)
-    }
-  }
 }

@@ -106,11 +106,7 @@ proof fn accepted_links_stay(replan: Replan, chain: Int, at: Int) {
   if at > 0 {
     accepted_links_stay(replan, chain, at - 1)
     spec link = replan.was.chains[chain].links[at - 1]
-    prove replan.records_no_other_offer(link.household)
-    prove replan.after.entries[link.household].offered_home == link.home
     prove may_have(replan.after, link.household, link.home)
-    prove at - 1 < replan.now.chains[chain].links.size
-      and replan.now.chains[chain].links[at - 1].household == link.household
   }
 }
 
@@ -132,15 +128,9 @@ proof fn recorded_offer_stands(replan: Replan, household: Int) {
   require 0 <= household < replan.after.entries.size
   claim replan.after.entries[household].offered_home is none or replan.stands_in_place(household)
 
-  prove replan.records_no_other_offer(household)
-
   if replan.after.entries[household].offered_home is some(home)
       and replan.was.places[household] is some(place) {
     accepted_links_stay(replan, place.chain, place.link)
-    prove may_have(replan.after, household, home)
-    prove link_at(replan.now.chains, place.chain, place.link) is some(link)
-      and link.household == household
-      and link.status != :proposed
   }
 }
 
@@ -188,29 +178,16 @@ proof fn next_turn_agrees(replan: Replan, chain: Int, at: Int) {
   Replan { before, was, after, now } = replan
   homes_agree(replan, chain, at)
   if link_at(was.chains, chain, at) is some(link) {
-    if after.entries[link.household].offered_home is not none {
-      prove replan.stands_in_place(link.household)
-      return
-    }
+    if after.entries[link.household].offered_home is not none { return }
 
-    prove replan.records_no_other_offer(link.household)
     prove link.status == :proposed
-    prove may_have(after, link.household, link.home)
-    if now.places[link.household] is some(place) {
-      prove not now.is_standing(place)
-      prove place.link > at
-        or (place.link == at and place.chain >= chain)
-        or agree_at(was.chains, now.chains, place.chain, place.link)
-    }
+    if now.places[link.household] is some(place) { prove not now.is_standing(place) }
 
     turn_is_taken(now, after, chain, at, link.household, link.home)
   }
 
   if link_at(now.chains, chain, at) is some(link) {
-    if after.entries[link.household].offered_home is not none {
-      prove replan.stands_in_place(link.household)
-      return
-    }
+    if after.entries[link.household].offered_home is not none { return }
 
     prove replan.records_no_other_offer(link.household)
     prove link.status == :proposed
@@ -255,8 +232,6 @@ proof fn chain_agrees(replan: Replan, chain: Int) {
   prove every at in 0..=was_size {
     agree_at(was.chains, now.chains, chain, at)
       and home_at(was.chains[chain], at) == home_at(now.chains[chain], at)
-  } by {
-    homes_agree(replan, chain, at)
   }
 }
 
@@ -310,7 +285,6 @@ proof fn link_stays_uncontested(replan: Replan, chain: Int, at: Int) {
   link = link_at(now.chains, chain, at) else return
   if link.status == :proposed { return }
 
-  prove replan.records_no_other_offer(link.household)
   sure_offer_is_uncontested(was, before, link.household)
   prove every rival in 0..after.entries.size {
     if may_have(after, rival, link.home) and has_greater_need(after, rival, link.household) {
