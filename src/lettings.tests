@@ -168,3 +168,26 @@ test "next never gives an adapted home away from a greater need that depends on 
     expect greater_needs(records, offer).all(id => due.any(other => other.household == id))
   }
 }
+
+test "once the offers that next asks for are recorded, a move withdraws nothing" (
+  trust: AdaptedTrust,
+  history: History,
+  choice: Choice,
+) {
+  var records = without_withdrawn(history.apply(trust.records()))
+  chains = plan(Register(records, today()))
+  for chain in chains {
+    if next_step(chain) is :offer(link) { record(edit records, link.household, link.home, false) }
+  }
+
+  move = chains[choice % chains.size].links.first() else return
+  if move.status != :accepted { return }
+
+  household = records.households.remove(move.household)
+  records.homes[move.home].vacant = false
+  for edit home in records.homes {
+    if home.id == household.lives_in { home.vacant = true }
+  }
+
+  expect withdrawn(records).is_empty()
+}

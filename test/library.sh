@@ -12,7 +12,7 @@ stet add "$library" trust/vacancy_chains
 
 cat > src/main.stet <<'END'
 import time { Date }
-import trust/vacancy_chains { Home, Household, Person, Records, Register, SharingRules }
+import trust/vacancy_chains { Home, Household, Person, RecordedOffer, Records, Register, SharingRules }
 
 fn day(text: Str) -> Date { Date.parse(text) else panic("that's a date") }
 
@@ -33,6 +33,15 @@ fn main() {
   link = vacancy_chains.plan(register)[0].links[0]
   Console.print("{register.homes[link.home].id}: {register.entries[link.household].household.id}")
   _ = Register(records, day("2019-01-01")) catch problem { Console.print(problem.text()) }
+
+  offered = Household { ..lee, offer: RecordedOffer { home: "A" }, max_monthly_cost: 800 }
+  trust = Register(Records { ..records, households: [offered] }, day("2027-01-06"))
+  chains = vacancy_chains.plan(trust)
+  for withdrawal in vacancy_chains.withdrawals(trust, chains) {
+    Console.print("{trust.homes[withdrawal.home].id}: {withdrawal.reason.description}")
+  }
+
+  if vacancy_chains.next_step(chains[0]) is :nobody(home) { Console.print("{trust.homes[home].id}: nobody") }
 }
 END
 
@@ -40,4 +49,6 @@ stet run src/main.stet > out
 diff - out <<'END'
 A: Lee
 household Lee starts waiting after the date of the plan
+A: not eligible
+A: nobody
 END
