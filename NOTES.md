@@ -23,7 +23,8 @@
    to keep rule 4, and the home that it was offered there then has to be offered again.
 7. Everyone has a bed, and nobody shares a bedroom against the trust's rules. A household's bedroom
    need is the fewest that allows this.
-8. Holds never wait on each other in a circle. A hold lasts while the offer that it waits for is held.
+8. Holds never wait on each other in a circle. A hold lasts while the offer that it waits for is
+   held.
 9. Records are refused for the mistakes that README.md and this page list, and for no others.
 10. Every recorded offer is either in the plan as recorded, or listed as withdrawn with its reason.
 11. When nothing is listed as withdrawn, recording an offer that `next` asks for, or a yes to a
