@@ -1,12 +1,11 @@
 # Notes
 
 ## Open questions
-- **Should an offer come back if a later withdrawal makes room for the greater need?** Offers are
-  withdrawn for greater need one at a time, as the owner asked, and none is restored. Say Zed has
-  accepted A, Kay is offered B, Roy needs a hoist and could have either, and Sam needs a wheelchair
-  and could only have A. B is withdrawn for Roy, and then A for Sam. But A's turn is first, so Roy
-  gets it, and B is offered afresh, perhaps to Kay. Her reason is still given as `greater need`,
-  though it's no longer true in the end.
+- **Should `residents_first` ever outrank an access need?** The ticket puts residents before
+  applicants for a home, but SPEC.md and rule 4 give an adapted home to the greater need before any
+  other. Where they clash, rule 4 is kept: an applicant who needs a hoist gets a home that has one
+  ahead of a resident with no access need, or a lesser one. So the setting only decides between
+  households of equal need, which is all that are eligible for a home with no adaptations.
 
 ## Rules that always hold
 1. No home goes to two households, and no household is given two homes.
@@ -29,6 +28,8 @@
 10. Every recorded offer is either in the plan as recorded, or listed as withdrawn with its reason.
 11. When nothing is listed as withdrawn, recording an offer that `next` asks for, or a yes to a
     standing one, withdraws nothing and changes no first offer.
+12. With `residents_first` false or left out, being a resident gives no priority.
+13. With it true, an earlier waiting date alone never puts an applicant ahead of a resident.
 
 ## Other rules
 - One mistake in the records refuses them all, and only the first is reported. An unknown or
@@ -38,7 +39,8 @@
   that the household has declined, or lives in, is no mistake, and is withdrawn.
 - Of the offers that could be withdrawn for greater need, "the first in the plan" is the first that
   `plan` would print: by chain, and then by link.
-- A home that's withdrawn from a household may go to it again in the same plan, as a new offer.
+- A withdrawn offer doesn't come back within a plan, even if a later withdrawal makes room for the
+  greater need. Its home may go to the same household again in that plan, as a new offer.
 - Members of a household need different names, which are compared exactly.
 - Of two ids that are alike, the refusal names the later one, as it was typed.
 - A home can't be vacant and lived in, or be lived in by two listed households.
@@ -49,10 +51,14 @@
   a partner shares with nobody else.
 - Money has at most two decimal places. A home has at least one bedroom, so a studio counts as one.
 - A listed resident is taken to want any home that it's eligible for, even one like its own.
-- Residents and applicants share one list, so an applicant who has waited longest ends a chain that
-  a resident would have continued. There are no bands for urgency.
+- Unless `residents_first` is true, residents and applicants share one list, so an applicant who has
+  waited longest ends a chain that a resident would have continued. There are no bands for urgency.
+- `residents_first` also orders the households that a home is held for, since they're listed by
+  priority.
+- `"residents_first": null` is a mistake, and isn't the same as leaving the setting out.
 - An ordinary home's fallback never comes from another chain, however long a household there has
-  waited and however unsure its offer is. So planning again may not choose the fallback.
+  waited and however unsure its offer is, and even if it's a resident under `residents_first`. So
+  planning again may not choose the fallback.
 - A household may stand by for several homes, though it can take only one.
 - Nobody passes up a home so that more are housed. Each home goes by priority alone, and swaps with
   no vacancy aren't looked for.
