@@ -51,6 +51,8 @@ pub data Household {
 
 pub data Records {
   sharing: SharingRules,
+  // Whether residents come before applicants of equal access need, whoever has waited longer.
+  residents_first: Bool = false,
   max_spare_bedrooms: SpareBedrooms? = none,
   homes: List<Home>,
   households: List<Household>,

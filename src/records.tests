@@ -24,6 +24,12 @@ test "the fields that the example leaves out are read too" {
   expect read_with(`"max_spare_bedrooms": 0,`, "").max_spare_bedrooms is none
 }
 
+test "residents_first is false unless it's given as true" {
+  expect read_with(`"sharing"`, `"residents_first": true, "sharing"`).residents_first
+  expect not read_with(`"sharing"`, `"residents_first": false, "sharing"`).residents_first
+  expect not Records.from_json(example).residents_first
+}
+
 fn read_offer(offer: Str) -> RecordedOffer? {
   read_with(`"id": "Haddad"`, `"id": "Haddad", "offer": ` + offer).households[2].offer
 }

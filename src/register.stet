@@ -22,6 +22,7 @@ pub data Entry {
 // Homes and entries are in the order that staff listed them, and are referred to by position.
 pub type Register {
   pub readonly date: Date,
+  pub readonly residents_first: Bool,
   pub readonly max_spare_bedrooms: SpareBedrooms?,
   pub readonly homes: List<Home>,
   pub readonly entries: List<Entry>,
@@ -112,6 +113,7 @@ pub fn Register.new(records: Records, date: Date) -> Register fails Problem {
   // The register says what staff said, and each entry's bedrooms are for its own members.
   claim if succeeds {
     result.date == date
+      and result.residents_first == records.residents_first
       and result.max_spare_bedrooms == records.max_spare_bedrooms
       and identical(result.homes, records.homes)
       and result.entries.size == records.households.size
@@ -198,7 +200,13 @@ pub fn Register.new(records: Records, date: Date) -> Register fails Problem {
     entries.push(Entry { household, bedrooms: rooms, need_rank, current_home, offered_home })
   }
 
-  Register { date, max_spare_bedrooms: records.max_spare_bedrooms, homes: records.homes, entries }
+  Register {
+    date,
+    residents_first: records.residents_first,
+    max_spare_bedrooms: records.max_spare_bedrooms,
+    homes: records.homes,
+    entries,
+  }
 }
 
 // What two ids have in common if one is the other typed again: their words, in lower case.

@@ -270,6 +270,18 @@ test "two offers of one home, or one of an unlisted home, are refused" with scen
   expect_refusal(records_of([vacant("A")], households), message)
 }
 
+test "a residents_first that isn't true or false is refused by name" with scenarios {
+  value = each(`"yes"`, `"true"`, "null", "0", "1", "[]")
+  reason = if value == "null" { "is null" } else { "must be true or false" }
+  input = example.replace(`"sharing"`, `"residents_first": ` + value + `, "sharing"`)
+  with_tool(() => {
+    for command in ["plan", "next", "needs"] {
+      expect run_command("{command} - --on 2027-01-06", input: input)
+        == refusal(`"residents_first": ` + reason)
+    }
+  })
+}
+
 test "a partner is refused until their sixteenth birthday" with scenarios {
   al = Person { name: "Al", born: samples.date("1980-05-01"), partner: "Bo" }
   bo = Person { name: "Bo", born: samples.date("2011-01-07"), partner: "Al" }
