@@ -1,7 +1,7 @@
 import ./records { Adaptation, Home, Household }
 import ./samples {
-  accepting, adapted, applicant, needing, occupied, offered, paying, records_of, resident, today,
-  vacant,
+  accepting, adapted, applicant, needing, occupied, offered, paying, putting_residents_first,
+  records_of, resident, today, vacant,
 }
 
 // Describes each chain as in "A: Lee, B: nobody".
@@ -298,4 +298,82 @@ test "an offer doesn't give way to an equal need, or to a greater one that isn't
     paying(needing(applicant("Roy"), [:hoist]), 899),
   )
   expect moves(homes, [rival, kay]) == ["A: Kay"]
+}
+
+// Describes each chain when residents come first, as in "A: Lee or Kay, B: Kay or nobody".
+fn residents_first(homes: [Home], households: [Household]) -> List<Text> {
+  plan(Register(putting_residents_first(homes, households), today())).map(chain => {
+    offers = chain.links.map(link => {
+      fallback = link.fallback.map(at => households[at].id) else "nobody"
+      "{homes[link.home].id}: {households[link.household].id} or {fallback}"
+    })
+
+    offers.join(", ")
+  })
+}
+
+test "on equal dates residents come first, in the order listed" {
+  households = [applicant("Roy"), resident("Kay", "C"), resident("Lee", "B")]
+  expect residents_first([vacant("A"), occupied("B"), occupied("C")], households)
+    == ["A: Kay or Lee, C: Lee or Roy, B: Roy or nobody"]
+}
+
+test "coming first makes no resident eligible" {
+  homes = [vacant("A", cost: 600), occupied("B", cost: 500), occupied("C", cost: 500)]
+  households = [
+    paying(applicant("Roy", 2023), 600),
+    paying(resident("Lee", "B", 2019), 500),
+    Household { ..paying(resident("Kay", "C", 2020), 600), declined: Set.of(["A"]) },
+  ]
+  expect residents_first(homes, households) == ["A: Roy or nobody"]
+}
+
+test "a resident who comes first isn't taken from another chain as a fallback" {
+  households = [
+    applicant("Roy", 2018),
+    applicant("Zed", 2019),
+    applicant("Ann", 2020),
+    resident("Lee", "C", 2025),
+  ]
+  expect residents_first([vacant("A"), vacant("B"), occupied("C")], households)
+    == ["A: Lee or Zed, C: Zed or Ann", "B: Roy or Ann"]
+}
+
+test "an applicant's greater need comes before a resident, for an offer and its fallback" {
+  homes = [adapted(vacant("A"), [:hoist, :step_free]), occupied("B")]
+  lee = resident("Lee", "B", 2001)
+  households = [
+    each(lee, needing(lee, [:step_free])),
+    needing(applicant("Roy", 2025), [:hoist]),
+    needing(applicant("Sam", 2026), [:hoist]),
+  ]
+  expect residents_first(homes, households) == ["A: Roy or Sam"]
+}
+
+test "a resident comes first for an adapted home if the needs are equal, or there are none" {
+  homes = [adapted(vacant("A"), [:hoist]), adapted(occupied("B"), [:hoist])]
+  households: List<Household> = [applicant("Roy", 2001), resident("Lee", "B", 2026)]
+  in_need = households.map(household => needing(household, [:hoist]))
+  expect residents_first(homes, each(households, in_need)) == ["A: Lee or Roy, B: Roy or nobody"]
+}
+
+test "a resident's recorded offer gives way to an applicant's greater need" {
+  homes = [adapted(vacant("A"), [:hoist]), occupied("B")]
+  households = [accepting(resident("Lee", "B"), "A"), needing(applicant("Roy"), [:hoist])]
+  expect residents_first(homes, households) == ["A: Roy or Lee"]
+}
+
+test "a hold lists the greater need first, and then residents before applicants" {
+  freed = ["E", "F", "G", "H"]
+  homes = ["A", "B", "C", "D"].map(id => vacant(id))
+    + freed.map(id => adapted(occupied(id), [:hoist, :sensory]))
+    + [occupied("I"), occupied("J")]
+  households = freed.map(home => resident("From {home}", home)) + [
+    needing(resident("Sam", "I", 2001), [:sensory]),
+    needing(applicant("Roy", 2021), [:hoist]),
+    needing(resident("Kim", "J", 2022), [:hoist]),
+    applicant("Zed", 2000),
+  ]
+  link = plan(Register(putting_residents_first(homes, households), today()))[3].links[1]
+  expect link.held_for.map(at => households[at].id) == ["Kim", "Roy", "Sam"]
 }

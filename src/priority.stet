@@ -12,8 +12,12 @@ pub fn is_eligible(register: Register, entry: Entry, home: Home) -> Bool {
     and not entry.household.declined.has(home.id)
 }
 
-fn outranks(a: Entry, b: Entry) -> Bool {
+fn is_resident(entry: Entry) -> Bool { entry.household.lives_in is not none }
+
+fn outranks(register: Register, a: Entry, b: Entry) -> Bool {
+  // Need comes before residence, or an adapted home could go to a resident who doesn't need it.
   if a.need_rank != b.need_rank { return a.need_rank > b.need_rank }
+  if register.residents_first and is_resident(a) != is_resident(b) { return is_resident(a) }
   a.household.waiting_since < b.household.waiting_since
 }
 
@@ -40,7 +44,7 @@ pub fn next_in_line(register: Register, home: Size, is_available: [Bool]) -> Siz
       }
     }
 
-    if best is some(leader) and not outranks(entry, register.entries[leader]) { continue }
+    if best is some(leader) and not outranks(register, entry, register.entries[leader]) { continue }
 
     if is_available[position] and is_eligible(register, entry, register.homes[home]) {
       best = position
@@ -60,19 +64,19 @@ pub fn by_priority(register: Register, households: [Size]) -> List<Size> {
   claim is_in_priority_order(register, result)
 
   var line = copy households
-  line.sort_with((a, b) => outranks(register.entries[a], register.entries[b]))
+  line.sort_with((a, b) => outranks(register, register.entries[a], register.entries[b]))
 
   // Nobody outranks anyone before them, and the sort is stable, so ties stay in the order listed.
   prove every household in line { household < register.entries.size }
   prove every i in 0..line.size {
     every j in 0..i {
-      not outranks(register.entries[line[i]], register.entries[line[j]])
+      not outranks(register, register.entries[line[i]], register.entries[line[j]])
     }
   }
 
   prove every i in 0..line.size {
     every j in 0..i {
-      outranks(register.entries[line[j]], register.entries[line[i]]) or line[j] < line[i]
+      outranks(register, register.entries[line[j]], register.entries[line[i]]) or line[j] < line[i]
     }
   }
 

@@ -34,14 +34,27 @@ pub spec fn has_greater_need(register: Register, household: Int, rival: Int) -> 
   a.has(:step_free) and not b.has(:step_free)
 }
 
-// The greater need comes first, then the earlier waiting date, and then the earlier listing.
-pub spec fn is_ahead(register: Register, household: Int, rival: Int) -> Bool {
+// The trust puts its residents first, and the household is one while its rival is an applicant.
+pub spec fn is_preferred_resident(register: Register, household: Int, rival: Int) -> Bool {
   a = register.entries.get(household)?.household else return false
   b = register.entries.get(rival)?.household else return false
+  register.residents_first and a.lives_in is not none and b.lives_in is none
+}
+
+// A tie goes to the earlier listing.
+pub spec fn has_waited_longer(register: Register, household: Int, rival: Int) -> Bool {
+  a = register.entries.get(household)?.household else return false
+  b = register.entries.get(rival)?.household else return false
+  a.waiting_since < b.waiting_since or (a.waiting_since == b.waiting_since and household < rival)
+}
+
+// The greater need comes first, then a resident if the trust says so, and then the longer wait.
+pub spec fn is_ahead(register: Register, household: Int, rival: Int) -> Bool {
   has_greater_need(register, household, rival)
     or (not has_greater_need(register, rival, household)
-      and (a.waiting_since < b.waiting_since
-        or (a.waiting_since == b.waiting_since and household < rival)))
+      and (is_preferred_resident(register, household, rival)
+        or (not is_preferred_resident(register, rival, household)
+          and has_waited_longer(register, household, rival))))
 }
 
 pub spec fn is_in_priority_order(register: Register, households: [Size]) -> Bool {
@@ -417,6 +430,7 @@ pub spec fn is_due(chains: [Chain], link: Link) -> Bool {
 // `after` is `before` with the link's offer recorded, or with a yes if it was recorded already.
 pub spec fn records_step(before: Register, after: Register, link: Link) -> Bool {
   identical(after.homes, before.homes)
+    and after.residents_first == before.residents_first
     and after.max_spare_bedrooms == before.max_spare_bedrooms
     and after.entries.size == before.entries.size
     and every position, entry in before.entries {

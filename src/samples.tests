@@ -55,3 +55,7 @@ pub fn records_of(homes: [Home], households: [Household]) -> Records {
   sharing = SharingRules { any_sex_under: 10, same_sex_under: 16 }
   Records { sharing, homes, households }
 }
+
+pub fn putting_residents_first(homes: [Home], households: [Household]) -> Records {
+  Records { ..records_of(homes, households), residents_first: true }
+}

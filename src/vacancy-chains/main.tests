@@ -4,7 +4,8 @@ import server/scenarios { CommandResult, run_command }
 import ../lettings { History }
 import ../model { AdaptedTrust, Trust, model_offers, model_withdrawals }
 import ../samples {
-  accepting, adapted, applicant, needing, occupied, offered, paying, records_of, resident, vacant,
+  accepting, adapted, applicant, needing, occupied, offered, paying, putting_residents_first,
+  records_of, resident, vacant,
 }
 
 const example: Str = embed "../../examples/trust.json"
@@ -473,5 +474,109 @@ test "next withdraws a swap, since no home is vacant" with scenarios {
     expect next_of([occupied("A"), occupied("B")], households)
       == steps(["No home is vacant."], withdrawn)
     expect next_of([], []) == steps(["No home is vacant."])
+  })
+}
+
+test "next asks again for an offer that gave way in an earlier round of planning" with scenarios {
+  homes = [adapted(vacant("A"), [:hoist, :wheelchair]), adapted(vacant("B"), [:hoist])]
+  households = [
+    accepting(applicant("Zed", 2021), "A"),
+    offered(applicant("Kay", 2020), "B"),
+    needing(applicant("Roy", 2026), [:hoist]),
+    needing(applicant("Sam", 2026), [:wheelchair]),
+  ]
+  with_tool(() => {
+    expect next_of(homes, households) == steps(
+      ["Chain 1: offer A to Roy", "Chain 2: offer B to Kay"],
+      ["Withdraw A from Zed: greater need", "Withdraw B from Kay: greater need"],
+    )
+  })
+}
+
+fn output_of(command: Str, records: Records) -> Text {
+  outcome = run_command("{command} - --on 2027-01-06", input: json.encode(records))
+  expect outcome.exit_code == 0 and outcome.stderr == ""
+  outcome.stdout
+}
+
+// Both of its applicants have waited longer than both of its residents, who come first.
+fn mixed_trust(
+  roy: Household = applicant("Roy", 2018),
+  lee: Household = resident("Lee", "B", 2021),
+) -> Records {
+  putting_residents_first(
+    [vacant("A"), occupied("B"), occupied("C")],
+    [roy, resident("Kay", "C", 2022), lee, applicant("Zed", 2019)],
+  )
+}
+
+test "residents come first for each offer and fallback of a chain" with scenarios {
+  with_tool(() => {
+    expect output_of("next", mixed_trust()) == steps(["Chain 1: offer A to Lee"]).stdout
+    expect output_of("plan", mixed_trust()) == """
+      Offers on 2027-01-06
+
+      Chain 1 houses 3 households
+      Home  Offered to  Moving from  Fallback
+      A     Lee         B            Kay
+      B     Kay         C            Roy
+      C     Roy         -            Zed
+
+      """
+  })
+}
+
+test "without residents_first the longest wait ends that chain, and needs is the same"
+    with scenarios {
+  one_list = Records { ..mixed_trust(), residents_first: false }
+  with_tool(() => {
+    expect output_of("needs", one_list) == output_of("needs", mixed_trust())
+    expect output_of("plan", one_list) == """
+      Offers on 2027-01-06
+
+      Chain 1 houses 1 household
+      Home  Offered to  Moving from  Fallback
+      A     Roy         -            Zed
+
+      """
+  })
+}
+
+test "an applicant's standing offer takes its turn, though residents come first" with scenarios {
+  records = mixed_trust(roy: offered(applicant("Roy", 2018), "A"))
+  with_tool(() => {
+    expect output_of("next", records) == steps(["Chain 1: wait for Roy to answer on A"]).stdout
+    expect output_of("plan", records) == """
+      Offers on 2027-01-06
+
+      Chain 1 houses 1 household
+      Home  Offered to  Moving from  Fallback
+      A     Roy         -            Lee
+
+      """
+  })
+}
+
+test "residents still come first after an applicant's no, or a resident's yes" with scenarios {
+  declined = mixed_trust(roy: Household { ..applicant("Roy", 2018), declined: Set.of(["A"]) })
+  accepted = mixed_trust(lee: accepting(resident("Lee", "B", 2021), "A"))
+  with_tool(() => {
+    expect output_of("plan", declined) == output_of("plan", mixed_trust())
+    expect output_of("next", declined) == output_of("next", mixed_trust())
+    expect output_of("plan", accepted) == output_of("plan", mixed_trust())
+    expect output_of("next", accepted) == steps(["Chain 1: offer B to Kay"]).stdout
+  })
+}
+
+test "putting a resident first may leave a home empty, and an applicant with none" with scenarios {
+  records = putting_residents_first(
+    [vacant("A", cost: 500), occupied("B", cost: 900)],
+    [paying(applicant("Roy", 2018), 500), paying(resident("Lee", "B", 2021), 500)],
+  )
+  with_tool(() => {
+    expect output_of("plan", records).lines().last_items(2) == [
+      "A     Lee         B            Roy",
+      "B is left empty: no eligible household is without an offer.",
+    ]
   })
 }
