@@ -27,6 +27,7 @@ pub data Trust {
   residents: [(HomeSketch, HouseholdSketch); 8],
   applicants: [HouseholdSketch; 3],
   sharing: RulesSketch,
+  residents_first: Bool,
   max_spare_bedrooms: Few?,
   is_listed_backward: Bool,
 }
@@ -80,7 +81,13 @@ pub fn Trust.records(self) -> Records {
     households.reverse()
   }
 
-  Records { sharing: @sharing.rules(), max_spare_bedrooms: @max_spare_bedrooms, homes, households }
+  Records {
+    sharing: @sharing.rules(),
+    residents_first: @residents_first,
+    max_spare_bedrooms: @max_spare_bedrooms,
+    homes,
+    households,
+  }
 }
 
 // A trust in which access alone decides who's eligible. Its occupied homes have more adaptations
@@ -90,6 +97,7 @@ pub data AdaptedTrust {
   // Each has the one adaptation that its home lacks, if any, and then its household.
   residents: [(Adaptation?, NeedsSketch); 6],
   applicants: [NeedsSketch; 4],
+  residents_first: Bool,
 }
 
 data NeedsSketch { needs: [Adaptation; 2], count: Few, wait: Few }
@@ -111,7 +119,7 @@ pub fn AdaptedTrust.records(self) -> Records {
   }
 
   for sketch in @applicants { households.push(sketch.household(households.size)) }
-  records_of(homes, households)
+  Records { ..records_of(homes, households), residents_first: @residents_first }
 }
 
 pub data Offer {
@@ -142,7 +150,14 @@ fn queue_for(records: Records, home_id: Str, excluded: [Text]) -> List<Household
       and not excluded.has(household.id)
   })
 
-  eligible.sorted_by(household => (need_order(household), household.waiting_since))
+  var queue = eligible.sorted_by(household => household.waiting_since)
+  if records.residents_first {
+    queue = queue.filter(household => household.lives_in is not none)
+      + queue.filter(household => household.lives_in is none)
+  }
+
+  // Whatever the setting, a greater need goes to the front. The sort is stable.
+  queue.sorted_by(need_order)
 }
 
 fn is_eligible(records: Records, household: Household, home: Str) -> Bool {
