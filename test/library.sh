@@ -42,6 +42,14 @@ fn main() {
   }
 
   if vacancy_chains.next_step(chains[0]) is :nobody(home) { Console.print("{trust.homes[home].id}: nobody") }
+
+  kay = Household { ..lee, id: "Kay", waiting_since: day("2025-01-01"), lives_in: "B" }
+  homes = records.homes + [Home { id: "B", bedrooms: 1, monthly_cost: 900 }]
+  for residents_first in [false, true] {
+    mixed = Register(Records { ..records, residents_first, homes, households: [lee, kay] }, day("2027-01-06"))
+    first = vacancy_chains.plan(mixed)[0].links[0]
+    Console.print("residents first {residents_first}: {mixed.entries[first.household].household.id}")
+  }
 }
 END
 
@@ -51,4 +59,6 @@ A: Lee
 household Lee starts waiting after the date of the plan
 A: not eligible
 A: nobody
+residents first false: Lee
+residents first true: Kay
 END
