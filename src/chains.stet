@@ -49,6 +49,8 @@ pub fn plan(register: Register) -> List<Chain> {
   claim promises.greater_need_is_sure_or_held(register, result)
   claim promises.fallbacks_keep_to_greatest_need(register, result)
   claim promises.offers_follow_priority(register, result)
+  claim if register.residents_first { promises.no_resident_loses_to_a_date(register, result) }
+  claim if register.residents_first { promises.holds_list_residents_first(register, result) }
   claim promises.no_home_is_wasted(register, result)
   claim promises.fallbacks_are_next_in_line(register, result)
   claim promises.holds_are_exact(register, result)

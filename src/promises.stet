@@ -57,6 +57,22 @@ pub spec fn is_ahead(register: Register, household: Int, rival: Int) -> Bool {
           and has_waited_longer(register, household, rival))))
 }
 
+// Without the setting, priority goes by need, waiting date and listing alone.
+pub proof fn residence_only_counts_if_asked(register: Register) {
+  claim if not register.residents_first {
+    every a, first in register.entries {
+      every b, second in register.entries {
+        spec since = first.household.waiting_since
+        spec rival_since = second.household.waiting_since
+        is_ahead(register, a, b)
+          == (has_greater_need(register, a, b)
+            or (not has_greater_need(register, b, a)
+              and (since < rival_since or (since == rival_since and a < b))))
+      }
+    }
+  }
+}
+
 pub spec fn is_in_priority_order(register: Register, households: [Size]) -> Bool {
   every i in 0..households.size {
     every j in 0..i { is_ahead(register, households[j], households[i]) }
@@ -341,6 +357,49 @@ pub spec fn fallbacks_are_next_in_line(register: Register, chains: [Chain]) -> B
             link.fallback is some(fallback) and not is_ahead(register, household, fallback)
           }
         }
+    }
+  }
+}
+
+// The household lives in one of the trust's homes. Its rival doesn't, and has no greater need.
+pub spec fn is_resident_with_no_less_need(register: Register, household: Int, rival: Int) -> Bool {
+  a = register.entries.get(household) else return false
+  b = register.entries.get(rival) else return false
+  a.current_home is not none
+    and b.current_home is none
+    and not has_greater_need(register, rival, household)
+}
+
+// Whatever the waiting dates, an eligible resident only sees a home proposed to an applicant of no
+// greater need, or fall back to one, if it has an offer of its own.
+pub spec fn no_resident_loses_to_a_date(register: Register, chains: [Chain]) -> Bool {
+  every c, chain in chains {
+    every at, link in chain.links {
+      every household in 0..register.entries.size {
+        spec loses_offer = link.status == :proposed
+          and is_resident_with_no_less_need(register, household, link.household)
+        spec loses_fallback = link.fallback is some(fallback)
+          and is_resident_with_no_less_need(register, household, fallback)
+        spec is_placed =
+          has_offer_by(chains, household, at) or has_standing_offer(chains, household)
+        if may_have(register, household, link.home) {
+          (if loses_offer { is_placed })
+            and if loses_fallback { is_committed(chains, household, c, at) }
+        }
+      }
+    }
+  }
+}
+
+// A hold only lists an applicant before a resident for its greater need.
+pub spec fn holds_list_residents_first(register: Register, chains: [Chain]) -> Bool {
+  every chain in chains {
+    every link in chain.links {
+      every i, household in link.held_for {
+        every j in 0..i {
+          not is_resident_with_no_less_need(register, household, link.held_for[j])
+        }
+      }
     }
   }
 }

@@ -25,6 +25,7 @@ spec fn Replan.records_no_other_offer(self, household: Int) -> Bool {
 
 spec fn have_same_rules(a: Register, b: Register) -> Bool {
   identical(a.homes, b.homes)
+    and a.residents_first == b.residents_first
     and a.entries.size == b.entries.size
     and every household, entry in a.entries {
       entry.current_home == b.entries[household].current_home
