@@ -39,8 +39,6 @@
   that the household has declined, or lives in, is no mistake, and is withdrawn.
 - Of the offers that could be withdrawn for greater need, "the first in the plan" is the first that
   `plan` would print: by chain, and then by link.
-- A withdrawn offer doesn't come back within a plan, even if a later withdrawal makes room for the
-  greater need. Its home may go to the same household again in that plan, as a new offer.
 - Members of a household need different names, which are compared exactly.
 - Of two ids that are alike, the refusal names the later one, as it was typed.
 - A home can't be vacant and lived in, or be lived in by two listed households.
