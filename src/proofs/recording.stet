@@ -229,7 +229,7 @@ proof fn chain_agrees(replan: Replan, chain: Int) {
   spec now_size = now.chains[chain].links.size
   turns_agree(replan, 0, was_size + now_size + 1)
   prove agree_at(was.chains, now.chains, chain, min(was_size, now_size))
-  prove was_size == now_size
+  prove was_size == now_size  // They agree where the shorter one ends, so both end there.
   prove every at in 0..=was_size {
     agree_at(was.chains, now.chains, chain, at)
       and home_at(was.chains[chain], at) == home_at(now.chains[chain], at)
