@@ -57,3 +57,52 @@ Each of these follows the written rules, and could hurt someone. I saw each in t
    needs all four and has waited a year less.
 8. **A birth year such as 0198 is accepted.** Nothing limits an age, so a child's mistyped year would
    count them as an adult.
+
+## 2027-01-07, second review, at f8d2bb3
+**I found no new bug.** The code hasn't changed since the review above, so its two are still open.
+
+**Tried,** where that review didn't look:
+- Bedrooms. `needs` matched a full search on 40,000 households of up to 11, with varied sharing rules
+  and birthdays beside the plan's date and 29 February.
+- Whole lettings. I played 20,000 through the built command by README.md's steps, with refusals and
+  several moves in a day. No offer, yes or move caused a withdrawal, no hold stuck, no vacancy was
+  left with an eligible household waiting, and no fallback cancelled another's recorded offer.
+- About 100 odd forms of money, dates, lists, names and file encodings, and odd command lines. Each
+  was read rightly or refused, except that a second `--on` silently replaces the first.
+- The library from another project. A caller can't forge or edit a `Register`, and made-up chains
+  gave no panic.
+- Withdrawals for greater need in a very large trust. With 10,000 households and a chain through
+  4,000 homes, 10 take 4 seconds, 100 take 35, and 1,000 take six minutes. That's far past README.md's
+  figures for 1,000, but it does say that each plans again. With 2,000 households and a chain
+  through 500 homes, 20 take 0.1 seconds, so I don't count it as a bug.
+
+### For the owner to decide
+Each of these follows the written rules, and could hurt someone. I saw each in the program. The
+defaults are as above, and `any_sex_under` is 10 and `same_sex_under` is 16 unless others are given.
+1. **The longest wait can lose a free home to the shortest, and end with nothing.** A and C are vacant
+   with two bedrooms, and `max_spare_bedrooms` is 0. Lee and Kay each need two. Lee lives in B and
+   has yet to answer on A. Kay lives in D and has accepted C. Roy (2010) and Zed (2026) are
+   applicants. Roy is planned for B, so `next` says `offer D to Zed`. Once that's recorded and Lee
+   says no, Zed keeps D and Roy has no offer. Under `residents_first`, a resident Roy loses D to the
+   applicant in the same way. Should a home that's really free go to the first in line?
+2. **A birthday before moving day cancels a whole accepted chain.** Lee lives in B, with a son born
+   on 2017-01-07 and a younger daughter, and has accepted the two-bedroom A. Kay has accepted B, and
+   Roy has accepted Kay's home. On 2027-01-06 `next` says `all accepted`, with no warning. A day later
+   it withdraws all three offers. Should offers be made by the ages on moving day?
+3. **One no can cancel an accepted offer in another chain,** with nobody new on the list. A and B are
+   vacant and have `hoist`, and B has two bedrooms. Roy needs `hoist`, and Kay needs two bedrooms.
+   `next` asks to offer A to Roy and B to Kay. Kay accepts, and then Roy declines A. `next` withdraws
+   B from Kay, offers it to Roy, and has `nobody to offer A to`. README.md only says that a refusal
+   cancels the rest of its own chain.
+4. **Nothing checks the sharing ages.** If they're swapped, as `any_sex_under` 16 and `same_sex_under`
+   10, a boy of 15 shares with a girl of 14, and the family is offered a home that's a bedroom short.
+   With `same_sex_under` 100, as a trust might set to let adult sisters share, a man of 46 shares with
+   a boy of 5.
+5. **A household that's typed twice can be offered two homes,** as `Núñez` and `NÚÑEZ`, or with its
+   accents encoded in two ways, while the next household gets none. A member typed twice, once with
+   a space at the end, adds a bedroom to the need.
+6. **A printed fallback can be one that `next` would withdraw at once.** A and B are vacant and have
+   `hoist`. Roy and Sam need it, and Ann doesn't. `plan` gives A to Roy, with Ann as its fallback. If
+   Roy says no before Sam's offer is recorded, and staff turn to Ann, `next` prints
+   `Withdraw A from Ann: greater need`. README.md says to ask `next`, but the table doesn't.
+7. **Ids with commas run together in a hold.** `hold G for Smith, Jo, Lee, Al` names two households.
