@@ -1,11 +1,7 @@
 # Notes
 
 ## Open questions
-- **Should `residents_first` ever outrank an access need?** The ticket puts residents before
-  applicants for a home, but SPEC.md and rule 4 give an adapted home to the greater need before any
-  other. Where they clash, rule 4 is kept: an applicant who needs a hoist gets a home that has one
-  ahead of a resident with no access need, or a lesser one. So the setting only decides between
-  households of equal need, which is all that are eligible for a home with no adaptations.
+None.
 
 ## Rules that always hold
 1. No home goes to two households, and no household is given two homes.
@@ -30,6 +26,8 @@
     standing one, withdraws nothing and changes no first offer.
 12. With `residents_first` false or left out, being a resident gives no priority.
 13. With it true, an earlier waiting date alone never puts an applicant ahead of a resident.
+14. `residents_first` never outranks an access need. It only decides between households of equal
+    need.
 
 ## Other rules
 - One mistake in the records refuses them all, and only the first is reported. An unknown or
