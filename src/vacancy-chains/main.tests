@@ -580,3 +580,58 @@ test "putting a resident first may leave a home empty, and an applicant with non
     ]
   })
 }
+
+// Lee and Kay can each afford one of the vacancies, and would leave a home that anyone can afford.
+fn two_dear_vacancies() -> List<Home> {
+  [vacant("A"), vacant("C"), occupied("B", cost: 500), occupied("D", cost: 500)]
+}
+
+test "a free home is held for a longer wait until that household's own offer is sure"
+    with scenarios {
+  homes = two_dear_vacancies()
+  lee = resident("Lee", "B")
+  kay = accepting(resident("Kay", "D"), "C")
+  roy = paying(applicant("Roy", 2010), 500)
+  zed = paying(applicant("Zed", 2026), 500)
+  with_tool(() => {
+    expect next_of(homes, [offered(lee, "A"), kay, roy, zed])
+      == steps(["Chain 1: wait for Lee to answer on A", "Chain 2: hold D for Roy"])
+    expect plan_text(homes, [offered(lee, "A"), kay, roy, zed]) == """
+      Offers on 2027-01-06
+
+      Chain 1 houses 2 households
+      Home  Offered to  Moving from  Fallback
+      A     Lee         B            -
+      B     Roy         -            -
+
+      Chain 2 houses 2 households
+      Home  Offered to  Moving from  Fallback
+      C     Kay         D            -
+      D     Zed         -            -
+      Hold D until these are sure of their own offers: Roy
+
+      """
+    expect next_of(homes, [accepting(lee, "A"), kay, roy, zed])
+      == steps(["Chain 1: offer B to Roy", "Chain 2: offer D to Zed"])
+    expect next_of(homes, [Household { ..lee, declined: Set.of(["A"]) }, kay, roy, zed])
+      == steps(["Chain 1: nobody to offer A to", "Chain 2: offer D to Roy"])
+    expect next_of(homes, [offered(lee, "A"), kay, roy, offered(zed, "D")])
+      == steps(["Chain 1: wait for Lee to answer on A", "Chain 2: wait for Zed to answer on D"])
+  })
+}
+
+test "a free home is held for a resident if residents come first, or else for the longer wait"
+    with scenarios {
+  households = [
+    paying(offered(resident("Lee", "B"), "A"), 900),
+    paying(accepting(resident("Kay", "D"), "C"), 900),
+    paying(resident("Roy", "E", 2026), 500),
+    paying(applicant("Zed", 2010), 500),
+  ]
+  (residents_first, first) = each((true, "Roy"), (false, "Zed"))
+  homes = two_dear_vacancies() + [occupied("E", cost: 950)]
+  with_tool(() => {
+    expect output_of("next", Records { ..records_of(homes, households), residents_first })
+      == steps(["Chain 1: wait for Lee to answer on A", "Chain 2: hold D for {first}"]).stdout
+  })
+}
