@@ -1,6 +1,6 @@
 // What staff should do next in a chain.
 import ./chains { Chain, Link }
-import ./promises { has_greater_need, has_sure_offer, is_accepted_before, may_have }
+import ./promises { has_sure_offer, is_accepted_before, is_ahead, may_have }
 import ./register { Register }
 
 // The first three are about the first link that isn't accepted.
@@ -36,13 +36,14 @@ pub fn next_step(chain: Chain) -> Step {
   if link.held_for.is_empty() { :offer(link) } else { :hold(link) }
 }
 
-// Staff are never asked to give a home away while a greater need could be left with nothing.
-pub proof fn asked_offers_keep_to_need(register: Register, chain: Size) {
+// Staff are never asked to give a home away while a household of higher priority could be left with
+// nothing.
+pub proof fn asked_offers_keep_to_priority(register: Register, chain: Size) {
   spec planned = chains.plan(register)
   claim if chain < planned.size and next_step(planned[chain]) is :offer(link) {
     every household in 0..register.entries.size {
       if may_have(register, household, link.home)
-          and has_greater_need(register, household, link.household) {
+          and is_ahead(register, household, link.household) {
         has_sure_offer(planned, household)
       }
     }
