@@ -28,6 +28,7 @@ None.
 13. With it true, an earlier waiting date alone never puts an applicant ahead of a resident.
 14. `residents_first` never outranks an access need. It only decides between households of equal
     need.
+15. `next` only asks for an offer when every eligible household of higher priority has a sure offer.
 
 ## Other rules
 - One mistake in the records refuses them all, and only the first is reported. An unknown or

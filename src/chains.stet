@@ -1,7 +1,7 @@
 // Offers each vacant home, and then each home that those moves would free.
 part proofs/chains, proofs/recording
 
-import ./priority { by_priority, is_eligible, next_in_line }
+import ./priority { by_priority, comes_before, is_eligible, next_in_line }
 import ./promises {
   has_greater_need, home_at, is_accepted_before, is_ahead, is_connected, is_in_priority_order,
   may_have, needs_adaptations_of, start_at_vacancies,
@@ -18,8 +18,9 @@ pub data Link {
   household: Size,
   status: Status = :proposed,
   fallback: Size? = none,
-  // The households of greater need whose own offers, in other chains, aren't sure, in order of
-  // priority. The home is offered to nobody until those offers are sure.
+  // The households whose own offers, in other chains, aren't sure, in order of priority. They have
+  // a greater need or, if the home is free, any higher priority. It's offered to nobody until those
+  // offers are sure.
   held_for: List<Size> = [],
 }
 
@@ -28,6 +29,13 @@ pub data Chain {
   links: List<Link>,
   // The home at the end that nobody could be offered. It's none if an applicant ends the chain.
   unfilled: Size?,
+}
+
+// If so, the home at its end is free.
+fn Chain.is_all_accepted(self) -> Bool {
+  claim result == is_accepted_before(self, @links.size)
+
+  @links.all(link => link.status == :accepted)
 }
 
 // Where a household's offer is, and whether it can count on it.
@@ -255,8 +263,9 @@ fn Draft.extend(edit self, register: Register, chain: Size) {
   home = @chains[chain].unfilled else return
   household = next_in_line(register, home, @places.map(offer => offer is none)) else return
 
-  // Each greater need that's eligible already has its offer, so later turns can't change the holds.
-  held_for = @holds_for(register, home, household, chain)
+  // Each higher priority that's eligible already has its offer, so later turns can't change the
+  // holds.
+  held_for = @holds_for(register, home, household, chain, @chains[chain].is_all_accepted())
   @add_link(register, chain, Link { home, household, held_for })
 }
 
@@ -273,8 +282,7 @@ fn Draft.add_link(edit self, register: Register, chain: Size, take link: Link) {
   claim every at, place in old @places { place is none or @places[at] == place }
   claim @chains[chain].links == (old @chains)[chain].links + [link]
 
-  is_sure =
-    link.held_for.is_empty() and @chains[chain].links.all(earlier => earlier.status == :accepted)
+  is_sure = link.held_for.is_empty() and @chains[chain].is_all_accepted()
   @places[link.household] = Place { chain, link: @chains[chain].links.size, is_sure }
   @chains[chain].unfilled = register.entries[link.household].current_home
   @chains[chain].links.push(link)
@@ -315,12 +323,20 @@ fn is_waiting_elsewhere(offer: Place?, chain: Size) -> Bool {
   offer is some(place) and place.chain != chain and not place.is_sure
 }
 
-fn Draft.holds_for(self, register: Register, home: Size, offered: Size, chain: Size) -> List<Size> {
+// A free home is held for any higher priority, and another only for a greater need.
+fn Draft.holds_for(
+  self,
+  register: Register,
+  home: Size,
+  offered: Size,
+  chain: Size,
+  is_free: Bool,
+) -> List<Size> {
   proved require home < register.homes.size and offered < register.entries.size
   proved require @places.size == register.entries.size
-  claim @are_holds(register, home, offered, chain, result)
+  claim @are_holds(register, home, offered, chain, is_free, result)
 
-  if register.homes[home].adaptations.is_empty() { return [] }
+  if not is_free and register.homes[home].adaptations.is_empty() { return [] }
 
   var waiting = List<Size>()
   for position, entry in register.entries {
@@ -330,14 +346,18 @@ fn Draft.holds_for(self, register: Register, home: Size, offered: Size, chain: S
 
     invariant every other: Size {
       waiting.has(other)
-        == (other < position and @is_held_for(register, home, offered, chain, other))
+        == (other < position and @is_held_for(register, home, offered, chain, is_free, other))
     }
 
-    if entry.need_rank > register.entries[offered].need_rank
-        and is_waiting_elsewhere(@places[position], chain)
-        and is_eligible(register, entry, register.homes[home]) {
-      waiting.push(position)
+    if not is_waiting_elsewhere(@places[position], chain) { continue }
+
+    comes_first = if is_free {
+      comes_before(register, position, offered)
+    } else {
+      entry.need_rank > register.entries[offered].need_rank
     }
+
+    if comes_first and is_eligible(register, entry, register.homes[home]) { waiting.push(position) }
   }
 
   by_priority(register, waiting)

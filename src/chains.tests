@@ -377,3 +377,28 @@ test "a hold lists the greater need first, and then residents before applicants"
   link = plan(Register(putting_residents_first(homes, households), today()))[3].links[1]
   expect link.held_for.map(at => households[at].id) == ["Kim", "Roy", "Sam"]
 }
+
+test "a free home is held for equal dates in the order listed, and a home that isn't free is not" {
+  homes = ["A", "B", "C"].map(id => vacant(id)) + ["D", "E", "F"].map(id => occupied(id, cost: 500))
+  movers: List<Household> = [resident("Lee", "D"), resident("Kay", "E")]
+  ann = resident("Ann", "F")
+  applicants = [applicant("Roy"), applicant("Kim", 2019), applicant("Zed")].map(
+    household => paying(household, 500)
+  )
+  expect holds(homes, movers + [accepting(ann, "C")] + applicants) == ["F: Kim, Roy"]
+  expect holds(homes, movers + [offered(ann, "C")] + applicants).is_empty()
+}
+
+test "an offer that's held for a longer wait isn't sure, so it holds the next free home too" {
+  homes = ["A", "B", "C"].map(id => vacant(id))
+    + [occupied("D", cost: 500), occupied("E", cost: 500), occupied("F", cost: 500)]
+  households = [
+    offered(resident("Lee", "D"), "A"),
+    accepting(resident("Kay", "E"), "B"),
+    accepting(resident("Ann", "F"), "C"),
+    Household { ..applicant("Roy", 2001), declined: Set.of(["F"]) },
+    applicant("Kim", 2002),
+    applicant("Zed", 2003),
+  ]
+  expect holds(homes, households) == ["E: Roy", "F: Kim"]
+}

@@ -215,19 +215,29 @@ pub fn greater_needs(records: Records, offer: Offer) -> List<Text> {
   queue.filter(other => need_order(other) < need_order(offered)).map(other => other.id)
 }
 
+// Whether accepted offers alone lead to the offer's home from its chain's vacancy.
+fn is_of_free_home(offers: [Offer], offer: Offer) -> Bool {
+  at = offers.find_where(other => other.home == offer.home) else panic("it's one of them")
+  offers[..at].all(earlier => earlier.chain != offer.chain or earlier.status == :accepted)
+}
+
 fn held_for(records: Records, offers: [Offer], offer: Offer) -> List<Text> {
-  greater_needs(records, offer).filter(id => {
+  var rivals = greater_needs(records, offer)
+  if offer.status == :proposed and is_of_free_home(offers, offer) {
+    queue = queue_for(records, offer.home, []).map(household => household.id)
+    rivals = copy queue[..queue.find(offer.household) else panic("it's eligible")]
+  }
+
+  rivals.filter(id => {
     offers.any(other => other.household == id and other.chain != offer.chain)
       and not is_sure(records, offers, id)
   })
 }
 
 fn is_sure(records: Records, offers: [Offer], household: Str) -> Bool {
-  at = offers.find_where(offer => offer.household == household) else return false
-  offers[at].status != :proposed
-    or (offers[..at].all(
-      earlier => earlier.chain != offers[at].chain or earlier.status == :accepted
-    ) and held_for(records, offers, offers[at]).is_empty())
+  offer = offers.first_where(other => other.household == household) else return false
+  offer.status != :proposed
+    or (is_of_free_home(offers, offer) and held_for(records, offers, offer).is_empty())
 }
 
 // The records without the offers that are withdrawn.

@@ -21,6 +21,16 @@ fn outranks(register: Register, a: Entry, b: Entry) -> Bool {
   a.household.waiting_since < b.household.waiting_since
 }
 
+// Whether one entry has a higher priority than another. A tie goes to the one that's listed first.
+pub fn comes_before(register: Register, household: Size, rival: Size) -> Bool {
+  proved require household < register.entries.size and rival < register.entries.size
+  claim result == is_ahead(register, household, rival)
+
+  a = register.entries[household]
+  b = register.entries[rival]
+  if household < rival { not outranks(register, b, a) } else { outranks(register, a, b) }
+}
+
 // Returns the position of the eligible entry with the highest priority, among those that are
 // available. A tie goes to the one that's listed first.
 pub fn next_in_line(register: Register, home: Size, is_available: [Bool]) -> Size? {

@@ -413,14 +413,18 @@ pub spec fn waits_on_another_chain(chains: [Chain], household: Int, chain: Int) 
   }
 }
 
-// A home is held for just the eligible households of greater need that wait on another chain.
+// A home is held for just the eligible households that wait on another chain, and have a greater
+// need or, if the home is free, any higher priority.
 pub spec fn holds_are_exact(register: Register, chains: [Chain]) -> Bool {
   every c, chain in chains {
-    every link in chain.links {
+    every at, link in chain.links {
       is_in_priority_order(register, link.held_for) and every household: Size {
         link.held_for.has(household)
           == (may_have(register, household, link.home)
-            and has_greater_need(register, household, link.household)
+            and (has_greater_need(register, household, link.household)
+              or (link.status == :proposed
+                and is_accepted_before(chain, at)
+                and is_ahead(register, household, link.household)))
             and waits_on_another_chain(chains, household, c))
       }
     }

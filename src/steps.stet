@@ -48,6 +48,24 @@ pub proof fn asked_offers_keep_to_priority(register: Register, chain: Size) {
       }
     }
   }
+
+  if chain < planned.size and next_step(planned[chain]) is :offer(link) {
+    prove every at, other in planned[chain].links {
+      every household in 0..register.entries.size {
+        if other == link
+            and is_accepted_before(planned[chain], at)
+            and may_have(register, household, link.home)
+            and is_ahead(register, household, link.household) {
+          has_sure_offer(planned, household)
+        }
+      }
+    } by {
+      prove not link.held_for.has(household)
+      prove not promises.waits_on_another_chain(planned, household, chain)
+      prove promises.has_offer_by(planned, household, at)
+        or promises.has_standing_offer(planned, household)
+    }
+  }
 }
 
 // So `recording_changes_no_offer` covers each offer that's asked for, and each yes that's awaited.

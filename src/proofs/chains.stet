@@ -41,11 +41,12 @@ spec fn stands_on_accepted(chain: Chain) -> Bool {
 
 // The rules for the link at one turn. No later turn can break them.
 spec fn Draft.is_fair(self, register: Register, link: Link, chain: Size, at: Size) -> Bool {
+  spec is_free = chain < @chains.size and is_accepted_before(@chains[chain], at)
   may_have(register, link.household, link.home)
     and (at > 0 or link.held_for.is_empty())
     and if link.status == :proposed {
       @follows_priority(register, link, chain, at)
-        and @are_holds(register, link.home, link.household, chain, link.held_for)
+        and @are_holds(register, link.home, link.household, chain, is_free, link.held_for)
     } else {
       link.held_for.is_empty() and promises.is_as_recorded(register, link)
     }
@@ -236,10 +237,11 @@ spec fn Draft.are_holds(
   home: Size,
   offered: Size,
   chain: Size,
+  is_free: Bool,
   held_for: [Size],
 ) -> Bool {
   is_in_priority_order(register, held_for) and every other: Size {
-    held_for.has(other) == @is_held_for(register, home, offered, chain, other)
+    held_for.has(other) == @is_held_for(register, home, offered, chain, is_free, other)
   }
 }
 
@@ -249,15 +251,17 @@ spec fn Draft.is_held_for(
   home: Size,
   offered: Size,
   chain: Size,
+  is_free: Bool,
   other: Size,
 ) -> Bool {
   may_have(register, other, home)
-    and has_greater_need(register, other, offered)
+    and (has_greater_need(register, other, offered)
+      or (is_free and is_ahead(register, other, offered)))
     and other < @places.size
     and is_waiting_elsewhere(@places[other], chain)
 }
 
-// A greater need was offered a home first. Either that offer is sure, or it waits on another chain.
+// A higher priority was offered a home first. That offer is sure, or it waits on another chain.
 proof fn holds_keep_promise(draft: Draft, register: Register) {
   require draft.is_sound(register), draft.is_uncontested(register)
   claim promises.standing_offers_keep_to_need(register, draft.chains)

@@ -240,13 +240,13 @@ spec fn Draft.is_sure_of_offer(self, household: Int) -> Bool {
   @places.get(household) is some(some(place)) and place.is_sure
 }
 
-// A hold is only for a greater need, whose offer stays sure in its turn.
+// A hold is only for a higher priority, whose offer had an earlier turn and stays sure too.
 proof fn offer_stays_sure(replan: Replan, household: Int) {
   require replan.is_valid(),
     replan.keeps_every_offer(),
     promises.have_same_offers(replan.was.chains, replan.now.chains)
   require replan.was.is_sure_of_offer(household)
-  decreases 32 - replan.before.entries[household].need_rank
+  decreases (replan.now.places[household]?.link else 0, replan.now.places[household]?.chain else 0)
   claim replan.now.is_sure_of_offer(household)
 
   Replan { before, was, after, now } = replan
@@ -256,10 +256,11 @@ proof fn offer_stays_sure(replan: Replan, household: Int) {
   accepted_links_stay(replan, place.chain, place.link)
   if link.held_for.first() is some(rival) {
     prove link.status == :proposed and link.held_for.has(rival)
-    prove now.is_held_for(after, link.home, household, place.chain, rival)
-    prove may_have(before, rival, link.home) and has_greater_need(before, rival, household)
-    sure_offer_is_uncontested(was, before, household)
-    prove before.entries[rival].need_rank > before.entries[household].need_rank
+    prove now.is_held_for(after, link.home, household, place.chain, true, rival)
+    prove may_have(before, rival, link.home) and is_ahead(before, rival, household)
+    prove was.chains[place.chain].links[place.link].status == :proposed
+    prove not was.is_held_for(before, link.home, household, place.chain, true, rival)
+    prove was.is_sure_of_offer(rival)
     offer_stays_sure(replan, rival)
   }
 }
