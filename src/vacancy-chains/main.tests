@@ -635,3 +635,24 @@ test "a free home is held for a resident if residents come first, or else for th
       == steps(["Chain 1: wait for Lee to answer on A", "Chain 2: hold D for {first}"]).stdout
   })
 }
+
+test "a free home that's left empty is held for a household that may still need it" with scenarios {
+  homes = [vacant("A"), vacant("C")] + ["B", "D"].map(id => adapted(occupied(id), [:hoist]))
+  lee = resident("Lee", "B", 2018)
+  kay = accepting(resident("Kay", "D"), "C")
+  roy = needing(applicant("Roy", 2026), [:hoist])
+  with_tool(() => {
+    expect next_of(homes, [lee, kay, roy])
+      == steps(["Chain 1: offer A to Lee", "Chain 2: hold D for Roy"])
+    expect plan_text(homes, [lee, kay, roy]).lines().last_items(5) == [
+      "Chain 2 houses 1 household",
+      "Home  Offered to  Moving from  Fallback",
+      "C     Kay         D            -",
+      "Hold D until these are sure of their own offers: Roy",
+      "D is left empty: no eligible household is without an offer.",
+    ]
+    expect next_of(homes, [accepting(lee, "A"), kay, roy])
+      == steps(["Chain 1: offer B to Roy", "Chain 2: nobody to offer D to"])
+    expect not plan_text(homes, [accepting(lee, "A"), kay, roy]).contains("Hold")
+  })
+}
