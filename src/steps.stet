@@ -68,6 +68,16 @@ pub proof fn asked_offers_keep_to_priority(register: Register, chain: Size) {
   }
 }
 
+// Staff are never told that there's nobody for a home while a household could be left needing it.
+pub proof fn nobody_means_all_are_sure(register: Register, chain: Size) {
+  spec planned = chains.plan(register)
+  claim if chain < planned.size and next_step(planned[chain]) is :nobody(home) {
+    every household in 0..register.entries.size {
+      if may_have(register, household, home) { has_sure_offer(planned, household) }
+    }
+  }
+}
+
 // So `recording_changes_no_offer` covers each offer that's asked for, and each yes that's awaited.
 pub proof fn asked_offers_are_due(register: Register, chain: Size) {
   spec planned = chains.plan(register)
