@@ -29,6 +29,7 @@ None.
 14. `residents_first` never outranks an access need. It only decides between households of equal
     need.
 15. `next` only asks for an offer when every eligible household of higher priority has a sure offer.
+    It only says `nobody` when every eligible household has one.
 
 ## Other rules
 - One mistake in the records refuses them all, and only the first is reported. An unknown or

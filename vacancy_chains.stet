@@ -39,6 +39,7 @@ pub type Chain = chains.Chain
 pub type Link = chains.Link
 pub type Status = chains.Status
 pub type Step = steps.Step
+pub type Hold = steps.Hold
 
 // The recorded offers that don't stand.
 pub type Withdrawal = withdrawn.Withdrawal

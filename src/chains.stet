@@ -29,6 +29,9 @@ pub data Chain {
   links: List<Link>,
   // The home at the end that nobody could be offered. It's none if an applicant ends the chain.
   unfilled: Size?,
+  // If that home is free, the eligible households whose own offers, in other chains, aren't sure,
+  // in order of priority. It's held until those offers are sure.
+  unfilled_held_for: List<Size> = [],
 }
 
 // If so, the home at its end is free.
@@ -62,6 +65,7 @@ pub fn plan(register: Register) -> List<Chain> {
   claim promises.no_home_is_wasted(register, result)
   claim promises.fallbacks_are_next_in_line(register, result)
   claim promises.holds_are_exact(register, result)
+  claim promises.empty_homes_are_held(register, result)
   claim promises.holds_wait_on_earlier_offers(result)
   claim promises.no_vacancy_is_held(result)
   claim every chain in result { promises.standing_offers_are_as_recorded(register, chain) }
@@ -75,11 +79,14 @@ pub fn plan(register: Register) -> List<Chain> {
   var draft = settled_offers(register)
   spec moves = draft
   draft.add_fallbacks(register)
-  proof fallbacks_change_nothing_else(moves, draft, register)
+  proof same_moves_stay_settled(moves, draft, register)
+  draft.hold_empty_homes(register)
+  proof same_moves_stay_settled(moves, draft, register)
   proof same_moves_keep_offers(moves.chains, draft.chains, register)
   proof moves_keep_promise(draft, register)
   proof fallbacks_keep_promise(draft, register)
   proof holds_keep_promise(draft, register)
+  proof empty_homes_keep_promise(draft, register)
   proof adapted_homes_keep_promise(draft, register)
   draft.chains
 }
@@ -323,16 +330,18 @@ fn is_waiting_elsewhere(offer: Place?, chain: Size) -> Bool {
   offer is some(place) and place.chain != chain and not place.is_sure
 }
 
-// A free home is held for any higher priority, and another only for a greater need.
+// A free home is held for any higher priority, or for anyone if it's offered to nobody. Another is
+// only held for a greater need.
 fn Draft.holds_for(
   self,
   register: Register,
   home: Size,
-  offered: Size,
+  offered: Size?,
   chain: Size,
   is_free: Bool,
 ) -> List<Size> {
-  proved require home < register.homes.size and offered < register.entries.size
+  proved require home < register.homes.size
+  proved require if offered is some(household) { household < register.entries.size }
   proved require @places.size == register.entries.size
   claim @are_holds(register, home, offered, chain, is_free, result)
 
@@ -351,10 +360,10 @@ fn Draft.holds_for(
 
     if not is_waiting_elsewhere(@places[position], chain) { continue }
 
-    comes_first = if is_free {
-      comes_before(register, position, offered)
-    } else {
-      entry.need_rank > register.entries[offered].need_rank
+    comes_first = match offered {
+      some(household) if is_free => comes_before(register, position, household)
+      some(household) => entry.need_rank > register.entries[household].need_rank
+      none => is_free
     }
 
     if comes_first and is_eligible(register, entry, register.homes[home]) { waiting.push(position) }
@@ -419,6 +428,22 @@ fn Draft.add_fallbacks(edit self, register: Register) {
 
       home = @chains[chain].links[link].home
       @chains[chain].links[link].fallback = @fallback_for(register, home, Place { chain, link })
+    }
+  }
+}
+
+fn Draft.hold_empty_homes(edit self, register: Register) {
+  proved require @is_sound(register)
+  claim @places == old @places and have_same_links(@chains, old @chains)
+  claim every chain in 0..@chains.size { @holds_empty_home(register, chain) }
+
+  for chain in 0..@chains.size {
+    invariant @places == old @places and have_same_links(@chains, old @chains)
+    invariant every earlier in 0..chain { @holds_empty_home(register, earlier) }
+
+    @chains[chain].unfilled_held_for = match @chains[chain].unfilled {
+      some(home) => @holds_for(register, home, none, chain, @chains[chain].is_all_accepted())
+      none => []
     }
   }
 }

@@ -402,3 +402,20 @@ test "an offer that's held for a longer wait isn't sure, so it holds the next fr
   ]
   expect holds(homes, households) == ["E: Roy", "F: Kim"]
 }
+
+test "an ordinary home that's left empty is held in order of priority, but only if it's free" {
+  homes = ["A", "B", "C"].map(id => vacant(id)) + ["D", "E", "F"].map(id => occupied(id, cost: 500))
+  is_free = each(true, false)
+  ann = resident("Ann", "F")
+  households = [
+    resident("Lee", "D"),
+    resident("Kay", "E"),
+    if is_free { accepting(ann, "C") } else { offered(ann, "C") },
+    paying(applicant("Roy", 2020), 500),
+    paying(applicant("Kim", 2019), 500),
+  ]
+  chain = plan(Register(records_of(homes, households), today()))[2]
+  expect chain.unfilled == 5
+  expect chain.unfilled_held_for.map(at => households[at].id).join(", ")
+    == if is_free { "Kim, Roy" } else { "" }
+}

@@ -137,6 +137,7 @@ test "staff who do as next says reach the end of every chain, whatever is held" 
   }
 
   expect planned_offers(records).all(offer => offer.status == :accepted)
+  expect plan(Register(records, today())).all(chain => next_step(chain) is not :hold(_))
 }
 
 test "the accepted moves can be carried out alone, and so can the whole plan" (

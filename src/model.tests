@@ -228,10 +228,20 @@ fn held_for(records: Records, offers: [Offer], offer: Offer) -> List<Text> {
     rivals = copy queue[..queue.find(offer.household) else panic("it's eligible")]
   }
 
-  rivals.filter(id => {
-    offers.any(other => other.household == id and other.chain != offer.chain)
-      and not is_sure(records, offers, id)
-  })
+  rivals.filter(id => waits_elsewhere(records, offers, id, offer.chain))
+}
+
+// Who the home that's left empty at the end of a chain is held for.
+pub fn empty_home_held_for(records: Records, offers: [Offer], chain: Int, home: Str) -> List<Text> {
+  if offers.any(offer => offer.chain == chain and offer.status != :accepted) { return [] }
+
+  eligible: List<Text> = queue_for(records, home, []).map(household => household.id)
+  eligible.filter(id => waits_elsewhere(records, offers, id, chain))
+}
+
+fn waits_elsewhere(records: Records, offers: [Offer], household: Str, chain: Int) -> Bool {
+  offers.any(other => other.household == household and other.chain != chain)
+    and not is_sure(records, offers, household)
 }
 
 fn is_sure(records: Records, offers: [Offer], household: Str) -> Bool {

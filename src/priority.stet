@@ -34,7 +34,7 @@ pub fn comes_before(register: Register, household: Size, rival: Size) -> Bool {
 // Returns the position of the eligible entry with the highest priority, among those that are
 // available. A tie goes to the one that's listed first.
 pub fn next_in_line(register: Register, home: Size, is_available: [Bool]) -> Size? {
-  require home < register.homes.size, is_available.size == register.entries.size
+  proved require home < register.homes.size and is_available.size == register.entries.size
   claim if result is some(chosen) { may_have(register, chosen, home) and is_available[chosen] }
   claim every other in 0..register.entries.size {
     if may_have(register, other, home) and is_available[other] {

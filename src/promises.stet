@@ -431,13 +431,34 @@ pub spec fn holds_are_exact(register: Register, chains: [Chain]) -> Bool {
   }
 }
 
+// A home that's left empty is held just if it's free, and for just the eligible households that
+// wait on another chain.
+pub spec fn empty_homes_are_held(register: Register, chains: [Chain]) -> Bool {
+  every c, chain in chains {
+    is_in_priority_order(register, chain.unfilled_held_for) and every household: Size {
+      chain.unfilled_held_for.has(household)
+        == (chain.unfilled is some(home)
+          and is_accepted_before(chain, chain.links.size)
+          and may_have(register, household, home)
+          and waits_on_another_chain(chains, household, c))
+    }
+  }
+}
+
 // So every offer of a vacant home is sure.
 pub spec fn no_vacancy_is_held(chains: [Chain]) -> Bool {
-  every chain in chains { chain.links.is_empty() or chain.links[0].held_for.is_empty() }
+  every chain in chains {
+    if chain.links.is_empty() {
+      chain.unfilled_held_for.is_empty()
+    } else {
+      chain.links[0].held_for.is_empty()
+    }
+  }
 }
 
 // A hold only waits on offers that come before its own link, in the order of links and then of
-// chains. So do the moves that those depend on, which leaves no way round in a circle.
+// chains. So do the moves that those depend on, which leaves no way round in a circle. Nothing
+// waits on an empty home, so its hold can't be part of one.
 pub spec fn holds_wait_on_earlier_offers(chains: [Chain]) -> Bool {
   every c, chain in chains {
     every at, link in chain.links {

@@ -3,12 +3,15 @@ import ./chains { Chain, Link }
 import ./promises { has_sure_offer, is_accepted_before, is_ahead, may_have }
 import ./register { Register }
 
-// The first three are about the first link that isn't accepted.
+// A free home, and the households that it's held for, in order of priority.
+pub data Hold { home: Size, held_for: List<Size> }
+
+// A step is about the first link that isn't accepted, or else the home that's left empty.
 pub type Step =
   | offer(Link)
-  | wait(Link)          // Its household has yet to answer.
-  | hold(Link)          // Its home is held for the households in `held_for`.
-  | nobody(home: Size)  // Every link is accepted, and this home is left empty.
+  | wait(Link)  // Its household has yet to answer.
+  | hold(Hold)
+  | nobody(home: Size)  // Every link is accepted, and this home is left empty with no hold.
   | all_accepted
 
 pub spec fn is_first_not_accepted(chain: Chain, link: Link) -> Bool {
@@ -16,24 +19,40 @@ pub spec fn is_first_not_accepted(chain: Chain, link: Link) -> Bool {
     and any at, other in chain.links { other == link and is_accepted_before(chain, at) }
 }
 
+pub spec fn is_next_hold(chain: Chain, hold: Hold) -> Bool {
+  if is_accepted_before(chain, chain.links.size) {
+    chain.unfilled == hold.home and chain.unfilled_held_for == hold.held_for
+  } else {
+    any link in chain.links {
+      is_first_not_accepted(chain, link)
+        and link.status == :proposed
+        and link.home == hold.home
+        and link.held_for == hold.held_for
+    }
+  }
+}
+
 pub fn next_step(chain: Chain) -> Step {
   claim match result {
     :offer(link) =>
       is_first_not_accepted(chain, link) and link.status == :proposed and link.held_for.is_empty()
     :wait(link) => is_first_not_accepted(chain, link) and link.status == :unanswered
-    :hold(link) => is_first_not_accepted(chain, link)
-      and link.status == :proposed
-      and not link.held_for.is_empty()
-    :nobody(home) => is_accepted_before(chain, chain.links.size) and chain.unfilled == home
+    :hold(hold) => not hold.held_for.is_empty() and is_next_hold(chain, hold)
+    :nobody(home) => is_accepted_before(chain, chain.links.size)
+      and chain.unfilled == home
+      and chain.unfilled_held_for.is_empty()
     :all_accepted => is_accepted_before(chain, chain.links.size) and chain.unfilled is none
   }
 
   link = chain.links.first_where(link => link.status != :accepted) else {
-    return if chain.unfilled is some(home) { :nobody(home) } else { :all_accepted }
+    home = chain.unfilled else return :all_accepted
+    if chain.unfilled_held_for.is_empty() { return :nobody(home) }
+    return :hold(Hold { home, held_for: chain.unfilled_held_for })
   }
 
   if link.status == :unanswered { return :wait(link) }
-  if link.held_for.is_empty() { :offer(link) } else { :hold(link) }
+  if link.held_for.is_empty() { return :offer(link) }
+  :hold(Hold { home: link.home, held_for: link.held_for })
 }
 
 // Staff are never asked to give a home away while a household of higher priority could be left with

@@ -50,6 +50,15 @@ fn main() {
     first = vacancy_chains.plan(mixed)[0].links[0]
     Console.print("residents first {residents_first}: {mixed.entries[first.household].household.id}")
   }
+
+  // Kay frees B, which Roy may need if Ann doesn't leave D.
+  roy = Household { ..lee, id: "Roy", waiting_since: day("2026-01-01") }
+  movers = [Household { ..kay, offer: RecordedOffer { home: "A", accepted: true } }, Household { ..lee, id: "Ann", lives_in: "D" }]
+  first_homes = [Home { ..homes[0], id: "C" }, Home { ..homes[1], id: "D" }]
+  waiting = Register(Records { ..records, homes: first_homes + homes, households: [roy] + movers }, day("2027-01-06"))
+  if vacancy_chains.next_step(vacancy_chains.plan(waiting)[1]) is :hold(hold) {
+    Console.print("hold {waiting.homes[hold.home].id} for {waiting.entries[hold.held_for[0]].household.id}")
+  }
 }
 END
 
@@ -61,4 +70,5 @@ A: not eligible
 A: nobody
 residents first false: Lee
 residents first true: Kay
+hold B for Roy
 END

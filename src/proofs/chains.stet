@@ -235,7 +235,7 @@ spec fn Draft.are_holds(
   self,
   register: Register,
   home: Size,
-  offered: Size,
+  offered: Size?,
   chain: Size,
   is_free: Bool,
   held_for: [Size],
@@ -249,14 +249,17 @@ spec fn Draft.is_held_for(
   self,
   register: Register,
   home: Size,
-  offered: Size,
+  offered: Size?,
   chain: Size,
   is_free: Bool,
   other: Size,
 ) -> Bool {
   may_have(register, other, home)
-    and (has_greater_need(register, other, offered)
-      or (is_free and is_ahead(register, other, offered)))
+    and match offered {
+      some(household) => has_greater_need(register, other, household)
+        or (is_free and is_ahead(register, other, household))
+      none => is_free
+    }
     and other < @places.size
     and is_waiting_elsewhere(@places[other], chain)
 }
@@ -265,10 +268,30 @@ spec fn Draft.is_held_for(
 proof fn holds_keep_promise(draft: Draft, register: Register) {
   require draft.is_sound(register), draft.is_uncontested(register)
   claim promises.standing_offers_keep_to_need(register, draft.chains)
-  claim promises.no_vacancy_is_held(draft.chains)
   claim promises.holds_are_exact(register, draft.chains)
   claim promises.holds_wait_on_earlier_offers(draft.chains)
   claim promises.greater_need_is_sure_or_held(register, draft.chains)
+}
+
+spec fn Draft.holds_empty_home(self, register: Register, chain: Size) -> Bool {
+  Chain { links, unfilled, unfilled_held_for } = @chains.get(chain) else return false
+  home = unfilled else return unfilled_held_for.is_empty()
+  is_free = is_accepted_before(@chains[chain], links.size)
+  @are_holds(register, home, none, chain, is_free, unfilled_held_for)
+}
+
+// Whoever is eligible for an empty vacancy has a standing offer, or one of an earlier vacancy.
+proof fn empty_homes_keep_promise(draft: Draft, register: Register) {
+  require draft.is_complete(register)
+  require every chain in 0..draft.chains.size { draft.holds_empty_home(register, chain) }
+  claim promises.empty_homes_are_held(register, draft.chains)
+  claim promises.no_vacancy_is_held(draft.chains)
+}
+
+spec fn have_same_links(a: [Chain], b: [Chain]) -> Bool {
+  a.size == b.size and every c, chain in a {
+    chain.links == b[c].links and chain.unfilled == b[c].unfilled
+  }
 }
 
 // A household that needs the home's adaptations has a greater need than any that doesn't.
@@ -293,7 +316,7 @@ spec fn has_same_moves(a: [Chain], b: [Chain]) -> Bool {
   }
 }
 
-proof fn fallbacks_change_nothing_else(before: Draft, after: Draft, register: Register) {
+proof fn same_moves_stay_settled(before: Draft, after: Draft, register: Register) {
   require before.is_complete(register), before.is_uncontested(register)
   require after.places == before.places, has_same_moves(after.chains, before.chains)
   claim after.is_complete(register) and after.is_uncontested(register)

@@ -2,7 +2,7 @@
 import vacancy_chains { Home, Household, Person }
 import server/scenarios { CommandResult, run_command }
 import ../lettings { History }
-import ../model { AdaptedTrust, Trust, model_offers, model_withdrawals }
+import ../model { AdaptedTrust, Offer, Trust, empty_home_held_for, model_offers, model_withdrawals }
 import ../samples {
   accepting, adapted, applicant, needing, occupied, offered, paying, putting_residents_first,
   records_of, resident, vacant,
@@ -174,6 +174,11 @@ fn expected_lines(records: Records) -> List<Text> {
     }
 
     if empty is some(home) {
+      held_for = empty_home_held_for(records, offers, number, home)
+      if not held_for.is_empty() {
+        lines.push("Hold {home} until these are sure of their own offers: {held_for.join(", ")}")
+      }
+
       lines.push("{home} is left empty: no eligible household is without an offer.")
     }
   }
@@ -193,16 +198,21 @@ test "plan prints the model's offers, from a generated trust's JSON" (
   })
 }
 
+fn empty_step(records: Records, offers: [Offer], chain: Int, home: Str) -> Text {
+  held_for = empty_home_held_for(records, offers, chain, home).join(", ")
+  if held_for.is_empty() { "nobody to offer {home} to" } else { "hold {home} for {held_for}" }
+}
+
 // The lines that `next` should print, from the model's offers.
 fn expected_steps(records: Records) -> List<Text> {
   offers = model_offers(records)
   var lines: List<Text> = ["Next steps on 2027-01-06"] + expected_withdrawals(records) + [""]
   for number, vacancy in records.homes.filter(home => home.vacant) {
-    var step = "nobody to offer {vacancy.id} to"
+    var step = empty_step(records, offers, number, vacancy.id)
     for move in offers.filter(offer => offer.chain == number) {
       left = records.households.first_where(household => household.id == move.household)?.lives_in
       step = match move.status {
-        :accepted => left.map(home => "nobody to offer {home} to") else "all accepted"
+        :accepted => left.map(home => empty_step(records, offers, number, home)) else "all accepted"
         :unanswered => "wait for {move.household} to answer on {move.home}"
         :proposed if move.held_for.is_empty() => "offer {move.home} to {move.household}"
         :proposed => "hold {move.home} for {move.held_for.join(", ")}"

@@ -42,11 +42,10 @@ pub fn offers(register: Register, plan: [Chain]) -> Text {
   for index, chain in plan {
     text.add("\nChain {index + 1} houses {chain.links.size.with_noun("household", "households")}\n")
     if not chain.links.is_empty() { text.add(link_table(register, chain.links)) }
-    for link in chain.links {
-      if not link.held_for.is_empty() { text.add(hold_line(register, link)) }
-    }
+    for link in chain.links { text.add(hold_line(register, link.home, link.held_for)) }
 
     if chain.unfilled is some(home) {
+      text.add(hold_line(register, home, chain.unfilled_held_for))
       text.add(
         "{register.homes[home].id} is left empty: no eligible household is without an offer.\n"
       )
@@ -71,9 +70,11 @@ fn link_table(register: Register, links: [Link]) -> Text {
   unicode.format_table(rows, [])
 }
 
-fn hold_line(register: Register, link: Link) -> Text {
-  households = names(register, link.held_for)
-  "Hold {register.homes[link.home].id} until these are sure of their own offers: {households}\n"
+fn hold_line(register: Register, home: Size, held_for: [Size]) -> Text {
+  if held_for.is_empty() { return "" }
+
+  households = names(register, held_for)
+  "Hold {register.homes[home].id} until these are sure of their own offers: {households}\n"
 }
 
 fn names(register: Register, households: [Size]) -> Text {
@@ -97,7 +98,7 @@ fn instruction(register: Register, step: Step) -> Text {
     :offer(link) => "offer {homes[link.home].id} to {entries[link.household].household.id}"
     :wait(link) =>
       "wait for {entries[link.household].household.id} to answer on {homes[link.home].id}"
-    :hold(link) => "hold {homes[link.home].id} for {names(register, link.held_for)}"
+    :hold(hold) => "hold {homes[hold.home].id} for {names(register, hold.held_for)}"
     :nobody(home) => "nobody to offer {homes[home].id} to"
     :all_accepted => "all accepted"
   }
