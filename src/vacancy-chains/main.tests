@@ -666,3 +666,50 @@ test "a free home that's left empty is held for a household that may still need 
     expect not plan_text(homes, [accepting(lee, "A"), kay, roy]).contains("Hold")
   })
 }
+
+test "the last offer in a chain gives way first, and removing it changes nothing else"
+    with scenarios {
+  homes = [adapted(vacant("A"), [:hoist]), adapted(occupied("B"), [:hoist])]
+  lee = accepting(resident("Lee", "B"), "A")
+  kay = applicant("Kay")
+  roy = needing(applicant("Roy", 2026), [:hoist])
+  with_tool(() => {
+    expect next_of(homes, [lee, accepting(kay, "B"), roy])
+      == steps(["Chain 1: offer B to Roy"], ["Withdraw B from Kay: greater need"])
+    expect next_of(homes, [lee, kay, roy]) == steps(["Chain 1: offer B to Roy"])
+  })
+}
+
+test "an offer that gave way is put back when a later withdrawal makes room" with scenarios {
+  homes = [adapted(vacant("A"), [:hoist, :wheelchair]), adapted(vacant("B"), [:hoist])]
+  households = [
+    accepting(applicant("Zed", 2021), "A"),
+    offered(applicant("Kay", 2020), "B"),
+    needing(applicant("Roy", 2026), [:hoist]),
+    needing(applicant("Sam", 2026), [:wheelchair]),
+    applicant("Ann", 2018),
+  ]
+  with_tool(() => {
+    expect next_of(homes, households[..each(5, 4)]) == steps(
+      ["Chain 1: offer A to Roy", "Chain 2: wait for Kay to answer on B"],
+      ["Withdraw A from Zed: greater need"],
+    )
+  })
+}
+
+test "an offer that no other depends on gives way before an earlier one in the plan"
+    with scenarios {
+  homes = [adapted(vacant("A"), [:hoist]), adapted(vacant("B"), [:hoist]), occupied("C")]
+  households = [
+    accepting(resident("Lee", "C"), "A"),
+    accepting(applicant("Ann"), "C"),
+    accepting(applicant("Kay"), "B"),
+    needing(applicant("Roy", 2026), [:hoist]),
+  ]
+  with_tool(() => {
+    expect next_of(homes, households) == steps(
+      ["Chain 1: all accepted", "Chain 2: offer B to Roy"],
+      ["Withdraw B from Kay: greater need"],
+    )
+  })
+}
