@@ -2,9 +2,9 @@
 import ./chains { plan }
 import ./model { AdaptedTrust, Trust, carry_out, greater_needs, model_offers, planned_offers }
 import ./promises
-import ./records { RecordedOffer, Records }
+import ./records { Adaptation, Home, Household, RecordedOffer, Records }
 import ./register { Register }
-import ./samples { today }
+import ./samples { applicant, needing, occupied, records_of, today }
 import ./steps { next_step }
 import ./withdrawals { Withdrawal, withdrawals }
 
@@ -72,6 +72,55 @@ test "so it does where most homes are adapted" (trust: AdaptedTrust, history: Hi
   expect planned_offers(records) == model_offers(records)
 }
 
+type Need = Int where 0 <= it <= 2
+type Progress = Int where 0 <= it <= 6
+
+data LinkSketch { adaptations: [Bool; 3], wait: Need }
+
+// A trust whose chains were offered to households with no access need, before several with one
+// joined the list. So many offers are contested at once.
+pub data ContestedTrust {
+  // Each has three homes, and counts the offers and answers that are recorded for them.
+  chains: [([LinkSketch; 3], Progress); 3],
+  latecomers: [(Need, Need)?; 5],
+  is_listed_backward: Bool,
+}
+
+const contested_needs: List<Adaptation> = [:hoist, :wheelchair, :sensory]
+
+pub fn ContestedTrust.records(self) -> Records {
+  var homes = List<Home>(), households = List<Household>()
+  for (links, progress) in @chains {
+    for at, link in links {
+      id = "home {homes.size}"
+      adaptations =
+        Set.of([0, 1, 2].filter(need => link.adaptations[need]).map(need => contested_needs[need]))
+      homes.push(Home { ..occupied(id), adaptations, vacant: at == 0 })
+
+      var household = applicant("household {households.size}", 2020 - link.wait)
+      if at < 2 { household.lives_in = "home {homes.size}" }
+      if progress > 2 * at {
+        household.offer = RecordedOffer { home: id, accepted: progress > 2 * at + 1 }
+      }
+
+      households.push(household)
+    }
+  }
+
+  for (need, wait) in @latecomers.filter_map(latecomer => latecomer) {
+    households.push(needing(applicant("household {households.size}", 2020 - wait), [
+      contested_needs[need],
+    ]))
+  }
+
+  if @is_listed_backward { households.reverse() }
+  records_of(homes, households)
+}
+
+test "and where many offers are contested" (trust: ContestedTrust) {
+  expect planned_offers(trust.records()) == model_offers(trust.records())
+}
+
 fn withdrawn(records: Records) -> List<Withdrawal> {
   register = Register(records, today())
   withdrawals(register, plan(register))
@@ -83,15 +132,41 @@ fn without_withdrawn(records: Records) -> Records {
   cleared
 }
 
-test "a withdrawn offer counts as never recorded" (
+test "removing all the withdrawn offers together changes no plan" (
   trust: Trust,
   adapted: AdaptedTrust,
+  contested: ContestedTrust,
   history: History,
 ) {
-  records = history.apply(each(trust.records(), adapted.records()))
+  records =
+    each(history.apply(trust.records()), history.apply(adapted.records()), contested.records())
   cleared = without_withdrawn(records)
   expect planned_offers(cleared) == planned_offers(records)
   expect withdrawn(cleared).is_empty()
+}
+
+// Records a withdrawn offer again, and then those after it in its chain, one at a time. Returns
+// whether they stand at every step, so that it could have returned whichever of them fell with it.
+fn could_return(records: Records, household: Int) -> Bool {
+  var restored = without_withdrawn(records), next: Int? = household
+  while next is some(at) {
+    restored.households[at].offer = records.households[at].offer
+    if withdrawn(restored).any(withdrawal => withdrawal.reason == :greater_need) { return false }
+
+    freed = records.households[at].lives_in else break
+    next = records.households.find_where(other => other.offer?.home == freed)
+  }
+
+  true
+}
+
+test "no offer is withdrawn for greater need if it could stand beside those that are kept" (
+  trust: ContestedTrust,
+) {
+  records = trust.records()
+  for withdrawal in withdrawn(records).filter(withdrawal => withdrawal.reason == :greater_need) {
+    expect not could_return(records, withdrawal.household)
+  }
 }
 
 fn first_offers(records: Records) -> List<(Int, Text, Text)> {

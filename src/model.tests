@@ -250,27 +250,50 @@ fn is_sure(records: Records, offers: [Offer], household: Str) -> Bool {
     or (is_of_free_home(offers, offer) and held_for(records, offers, offer).is_empty())
 }
 
+// The records without the offers to these households, or any that's then not eligible or not free.
+fn without_offers(records: Records, households: [Text]) -> Records {
+  var kept = copy records
+  for edit household in kept.households {
+    if households.has(household.id) { household.offer = none }
+  }
+
+  free = free_homes(kept)
+  for edit household in kept.households {
+    home = household.offer?.home else continue
+    if not (is_eligible(records, household, home) and free.has(home)) { household.offer = none }
+  }
+
+  kept
+}
+
+// The standing offers that pass over a greater need that isn't sure, in the order that they'd go.
+fn contested(kept: Records) -> List<Offer> {
+  offers = take_turns(kept)
+  standing = offers.filter(offer => offer.status != :proposed).sorted_by(offer => offer.chain)
+  standing
+    .filter(offer => greater_needs(kept, offer).any(id => not is_sure(kept, offers, id)))
+    .sorted_by(offer => {
+      in_chain = standing.filter(other => other.chain == offer.chain)
+      (offer.status == :accepted, in_chain.reversed().find(offer) else panic("it's one of them"))
+    })
+}
+
 // The records without the offers that are withdrawn.
 fn settled(records: Records) -> Records {
-  var kept = copy records
+  var gave_way = List<Text>()
+  while contested(without_offers(records, gave_way)).first() is some(offer) {
+    gave_way.push(offer.household)
+  }
+
   loop {
-    free = free_homes(kept)
-    for edit household in kept.households {
-      home = household.offer?.home else continue
-      if not (is_eligible(records, household, home) and free.has(home)) { household.offer = none }
-    }
+    kept = without_offers(records, gave_way)
+    returning = records.households.first_where(household => {
+      gave_way.has(household.id)
+        and free_homes(kept).any(home => household.offer?.home == home)
+        and contested(without_offers(records, gave_way.filter(id => id != household.id))).is_empty()
+    }) else return kept
 
-    offers = take_turns(kept)
-    contested = offers.filter(offer => {
-      offer.status != :proposed
-        and greater_needs(kept, offer).any(id => not is_sure(kept, offers, id))
-    })
-
-    first = contested.sorted_by(offer => (offer.status == :accepted, offer.chain)).first()
-      else return kept
-    for edit household in kept.households {
-      if household.id == first.household { household.offer = none }
-    }
+    gave_way.retain(id => id != returning.id)
   }
 }
 
