@@ -30,6 +30,7 @@ None.
     need.
 15. `next` only asks for an offer when every eligible household of higher priority has a sure offer.
     It only says `nobody` when every eligible household has one.
+16. No offer is listed for `greater need` if it could be put back as README.md says.
 
 ## Other rules
 - One mistake in the records refuses them all, and only the first is reported. An unknown or
@@ -39,6 +40,9 @@ None.
   that the household has declined, or lives in, is no mistake, and is withdrawn.
 - Of the offers that could be withdrawn for greater need, "the first in the plan" is the first that
   `plan` would print: by chain, and then by link.
+- An offer is put back together with the later offers that fell only because it did, or not at all.
+  So it stays withdrawn if one of those would pass over a greater need. A later offer that was itself
+  withdrawn for greater need doesn't return with it, and is looked at afterward.
 - Members of a household need different names, which are compared exactly.
 - Of two ids that are alike, the refusal names the later one, as it was typed.
 - A home can't be vacant and lived in, or be lived in by two listed households.

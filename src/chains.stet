@@ -41,6 +41,18 @@ fn Chain.is_all_accepted(self) -> Bool {
   @links.all(link => link.status == :accepted)
 }
 
+// Whether the home is the chain's vacancy, or is reached from it by accepted offers alone.
+pub fn frees(chain: Chain, home: Size) -> Bool {
+  claim result == promises.is_free([chain], home)
+
+  for link in chain.links {
+    if link.home == home { return true }
+    if link.status != :accepted { return false }
+  }
+
+  chain.unfilled == home
+}
+
 // Where a household's offer is, and whether it can count on it.
 data Place { chain: Size, link: Size, is_sure: Bool = false }
 
@@ -120,7 +132,7 @@ pub proof fn recording_changes_no_offer(before: Register, after: Register, link:
 }
 
 // Plans again until no standing offer passes over a greater need. It withdraws one at a time, since
-// the home that this frees may be all that's needed.
+// the home that this frees may be all that's needed. Then it puts back any that needn't have gone.
 fn settled_offers(register: Register) -> Draft {
   claim result.is_complete(register) and result.is_uncontested(register)
   claim promises.free_offers_only_give_way_to_need(register, result.chains)
@@ -136,28 +148,72 @@ fn settled_offers(register: Register) -> Draft {
     invariant offers == eligible_offers(register)
       or (first_offers(register, eligible_offers(register)) returns _
         and not first.is_uncontested(register))
-    invariant every household, entry in register.entries {
-      if entry.offered_home is some(home) and may_have(register, household, home) {
-        offers[home] == household or promises.is_wanted_by_greater_need(register, household, home)
-      }
-    }
+    invariant are_eligible_offers(register, offers) and only_give_way_to_need(register, offers)
 
     draft = first_offers(register, offers)
-    home = draft.first_contested(register, :unanswered)
-      else draft.first_contested(register, :accepted)
-      else return draft
+    home = draft.next_to_withdraw(register) else return put_back(register, offers, draft)
     offers[home] = none
   }
+}
+
+// Puts back withdrawn offers until none can return. Each that returns may make room for one that
+// couldn't, so the search starts again from the first household.
+fn put_back(register: Register, take kept: List<Size?>, take settled: Draft) -> Draft {
+  proved require are_eligible_offers(register, kept) and only_give_way_to_need(register, kept)
+  proved require settled.is_settled(register, kept)
+  claim result.is_complete(register) and result.is_uncontested(register)
+  claim promises.free_offers_only_give_way_to_need(register, result.chains)
+  claim if has_every_eligible_offer(register, kept) { result == settled }
+
+  var offers = kept, draft = settled, household = 0
+  while household < register.entries.size {
+    decreases (offers.count(offer => offer is none), register.entries.size - household)
+    invariant are_eligible_offers(register, offers) and only_give_way_to_need(register, offers)
+    invariant draft.is_settled(register, offers)
+    invariant if has_every_eligible_offer(register, old kept) {
+      offers == old kept and draft == old settled
+    }
+
+    if draft.lost_to_need(register, offers, household) is some(home) {
+      // Later offers that fell only because this one did are still in `offers`, so they return too.
+      offers[home] = household
+      trial = first_offers(register, offers)
+      if trial.next_to_withdraw(register) is none {
+        draft = trial
+        household = 0
+        continue
+      }
+
+      offers[home] = none
+    }
+
+    household += 1
+  }
+
+  draft
+}
+
+// The home of the household's recorded offer, if that would be listed for `greater need`.
+fn Draft.lost_to_need(self, register: Register, offers: [Size?], household: Size) -> Size? {
+  proved require household < register.entries.size and offers.size == register.homes.size
+  claim if result is some(home) {
+    register.entries[household].offered_home == home
+      and may_have(register, household, home)
+      and offers[home] is none
+  }
+
+  entry = register.entries[household]
+  home = try entry.offered_home
+  is_listed = offers[home] is none
+    and is_eligible(register, entry, register.homes[home])
+    and @chains.any(chain => frees(chain, home))
+  if is_listed { home } else { none }
 }
 
 // For each home, the household that has a recorded offer of it, if that household is eligible.
 fn eligible_offers(register: Register) -> List<Size?> {
   claim are_eligible_offers(register, result)
-  claim every household, entry in register.entries {
-    if entry.offered_home is some(home) and may_have(register, household, home) {
-      result[home] == household
-    }
-  }
+  claim has_every_eligible_offer(register, result)
 
   var offers = List<Size?>.filled(register.homes.size, none)
   for household, entry in register.entries {
@@ -391,30 +447,42 @@ fn Draft.is_contested(self, register: Register, link: Link) -> Bool {
   false
 }
 
-// Returns the home of the first contested link that has this status.
-fn Draft.first_contested(self, register: Register, status: Status) -> Size? {
+// Returns the home of the contested standing offer that should go first: an unanswered one, or else
+// the one with the fewest standing offers after it, and then the first in the plan.
+fn Draft.next_to_withdraw(self, register: Register) -> Size? {
   proved require @is_sound(register)
-  claim if result is some(home) {
-    any chain in @chains {
-      any link in chain.links {
-        link.home == home and link.status == status and not @greater_needs_are_sure(register, link)
-      }
+  claim (result is none) == @is_uncontested(register)
+  claim if result is some(home) { @has_contested_offer(register, home) }
+
+  var best: Size? = none, least_loss = 0
+  for c, chain in @chains {
+    invariant if best is some(home) {
+      @has_contested_offer(register, home)
+    } else {
+      every earlier in 0..c { @is_uncontested_from(register, @chains[earlier], 0) }
     }
-  } else {
-    every chain in @chains {
-      every link in chain.links {
-        link.status != status or @greater_needs_are_sure(register, link)
+
+    standing = chain.links.count(link => link.status != :proposed)
+    for at, link in reverse chain.links {
+      invariant if best is some(home) {
+        @has_contested_offer(register, home)
+      } else {
+        @is_uncontested_from(register, chain, at)
+          and every earlier in 0..c { @is_uncontested_from(register, @chains[earlier], 0) }
+      }
+
+      if link.status == :proposed { continue }
+
+      // An accepted offer is lost along with the standing offers after it.
+      loss = if link.status == :accepted { standing - at } else { 0 }
+      if (best is none or loss < least_loss) and @is_contested(register, link) {
+        best = link.home
+        least_loss = loss
       }
     }
   }
 
-  for chain in @chains {
-    for link in chain.links {
-      if link.status == status and @is_contested(register, link) { return link.home }
-    }
-  }
-
-  none
+  best
 }
 
 fn Draft.add_fallbacks(edit self, register: Register) {

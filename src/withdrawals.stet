@@ -1,5 +1,5 @@
 // The recorded offers that a plan doesn't keep, and why.
-import ./chains { Chain }
+import ./chains { Chain, frees }
 import ./priority { is_eligible }
 import ./promises { has_standing_offer, is_accepted_before, is_free, may_have }
 import ./register { Register }
@@ -72,16 +72,4 @@ pub fn withdrawals(register: Register, chains: [Chain]) -> List<Withdrawal> {
 
 fn keeps_offer_to(chain: Chain, household: Size) -> Bool {
   chain.links.any(link => link.household == household and link.status != :proposed)
-}
-
-// Whether the home is the chain's vacancy, or is reached from it by accepted offers alone.
-fn frees(chain: Chain, home: Size) -> Bool {
-  claim result == is_free([chain], home)
-
-  for link in chain.links {
-    if link.home == home { return true }
-    if link.status != :accepted { return false }
-  }
-
-  chain.unfilled == home
 }

@@ -44,7 +44,7 @@ test "the reason is the first that's true in the end" {
   expect withdrawn(homes, households) == ["B from Kay: not free", "A from Lee: greater need"]
 }
 
-test "an offer that gave way isn't restored when a later withdrawal makes room" {
+test "an offer that gave way isn't listed once a later withdrawal makes room" {
   homes = [adapted(vacant("A"), [:hoist, :wheelchair]), adapted(vacant("B"), [:hoist])]
   households = [
     offered(applicant("Kay"), "B"),
@@ -52,5 +52,5 @@ test "an offer that gave way isn't restored when a later withdrawal makes room" 
     needing(applicant("Roy"), [:hoist]),
     needing(applicant("Sam"), [:wheelchair]),
   ]
-  expect withdrawn(homes, households) == ["B from Kay: greater need", "A from Zed: greater need"]
+  expect withdrawn(homes, households) == ["A from Zed: greater need"]
 }

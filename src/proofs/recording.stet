@@ -327,12 +327,7 @@ proof fn replan_changes_nothing(replan: Replan) {
 
 proof fn first_draft_keeps_eligible_offers(draft: Draft, register: Register, offers: [Size?]) {
   require draft.is_sound(register), every chain in draft.chains { keeps_free_offers(chain, offers) }
-  require every household, entry in register.entries {
-    if entry.offered_home is some(home) and may_have(register, household, home) {
-      offers.get(home) == some(some(household))
-    }
-  }
-
+  require has_every_eligible_offer(register, offers)
   claim every chain in draft.chains { keeps_eligible_offers(register, chain) }
 }
 

@@ -487,22 +487,6 @@ test "next withdraws a swap, since no home is vacant" with scenarios {
   })
 }
 
-test "next asks again for an offer that gave way in an earlier round of planning" with scenarios {
-  homes = [adapted(vacant("A"), [:hoist, :wheelchair]), adapted(vacant("B"), [:hoist])]
-  households = [
-    accepting(applicant("Zed", 2021), "A"),
-    offered(applicant("Kay", 2020), "B"),
-    needing(applicant("Roy", 2026), [:hoist]),
-    needing(applicant("Sam", 2026), [:wheelchair]),
-  ]
-  with_tool(() => {
-    expect next_of(homes, households) == steps(
-      ["Chain 1: offer A to Roy", "Chain 2: offer B to Kay"],
-      ["Withdraw A from Zed: greater need", "Withdraw B from Kay: greater need"],
-    )
-  })
-}
-
 fn output_of(command: Str, records: Records) -> Text {
   outcome = run_command("{command} - --on 2027-01-06", input: json.encode(records))
   expect outcome.exit_code == 0 and outcome.stderr == ""
