@@ -6,7 +6,7 @@ import ./promises {
   has_greater_need, home_at, is_accepted_before, is_ahead, is_connected, is_in_priority_order,
   may_have, needs_adaptations_of, start_at_vacancies,
 }
-import ./register { Register }
+import ./register { Entry, Register }
 
 // A proposed offer is the plan's own. The other two are recorded offers that stand.
 pub type Status = proposed | unanswered | accepted
@@ -36,9 +36,12 @@ pub data Chain {
 
 // If so, the home at its end is free.
 fn Chain.is_all_accepted(self) -> Bool {
+  proved require stands_on_accepted(self)
   claim result == is_accepted_before(self, @links.size)
 
-  @links.all(link => link.status == :accepted)
+  // An offer only stands after accepted ones, so the last speaks for them all.
+  last = @links.last() else return true
+  last.status == :accepted
 }
 
 // Whether the home is the chain's vacancy, or is reached from it by accepted offers alone.
@@ -177,8 +180,7 @@ fn put_back(register: Register, take kept: List<Size?>, take settled: Draft) -> 
     if draft.lost_to_need(register, offers, household) is some(home) {
       // Later offers that fell only because this one did are still in `offers`, so they return too.
       offers[home] = household
-      trial = first_offers(register, offers)
-      if trial.next_to_withdraw(register) is none {
+      if uncontested_plan(register, offers, Link { home, household }) is some(trial) {
         draft = trial
         household = 0
         continue
@@ -191,6 +193,38 @@ fn put_back(register: Register, take kept: List<Size?>, take settled: Draft) -> 
   }
 
   draft
+}
+
+// The plan for these offers, which include one that's returning, if none of them would have to go.
+fn uncontested_plan(register: Register, offers: [Size?], returning: Link) -> Draft? {
+  proved require are_eligible_offers(register, offers)
+  proved require returning.home < register.homes.size
+    and returning.household < register.entries.size
+  claim if result is some(draft) { draft.is_settled(register, offers) }
+
+  // Planning is slow, and this is tried many times. A greater need with no standing offer can only
+  // be sure of a free home, so there's no use in planning if there are too few that they could
+  // have.
+  standing = standing_offers(register, offers)
+  var in_need = List<read Entry>()
+  for position, entry in register.entries {
+    if entry.need_rank > register.entries[returning.household].need_rank
+        and standing.places[position] is none
+        and is_eligible(register, entry, register.homes[returning.home]) {
+      in_need.push(entry)
+    }
+  }
+
+  usable_homes = standing.chains.count(chain => {
+    chain.is_all_accepted()
+      and chain.unfilled is some(home)
+      and in_need.any(entry => is_eligible(register, entry, register.homes[home]))
+  })
+
+  if usable_homes < in_need.size { return none }
+
+  draft = first_offers(register, offers)
+  if draft.next_to_withdraw(register) is none { draft } else { none }
 }
 
 // The home of the household's recorded offer, if that would be listed for `greater need`.
@@ -234,15 +268,7 @@ fn first_offers(register: Register, offers: [Size?]) -> Draft {
   claim result.is_complete(register)
   claim every chain in result.chains { keeps_free_offers(chain, offers) }
 
-  var draft = Draft.new(register), round = 0
-  for chain in 0..draft.chains.size {
-    invariant every at, other in draft.chains {
-      if at < chain { keeps_free_offers(other, offers) } else { other.links.is_empty() }
-    }
-
-    draft.add_standing_offers(register, offers, chain)
-  }
-
+  var draft = standing_offers(register, offers), round = 0
   while draft.chains.any(chain => chain.links.size >= round) {
     decreases register.entries.size - round
 
@@ -267,6 +293,25 @@ fn first_offers(register: Register, offers: [Size?]) -> Draft {
     }
 
     round += 1
+  }
+
+  draft
+}
+
+// The chains as far as their standing offers go.
+fn standing_offers(register: Register, offers: [Size?]) -> Draft {
+  proved require are_eligible_offers(register, offers)
+  claim result.is_sound(register) and result.no_chain_outgrows_offers()
+  claim result.has_only_standing_offers()
+  claim every chain in result.chains { keeps_free_offers(chain, offers) }
+
+  var draft = Draft.new(register)
+  for chain in 0..draft.chains.size {
+    invariant every at, other in draft.chains {
+      if at < chain { keeps_free_offers(other, offers) } else { other.links.is_empty() }
+    }
+
+    draft.add_standing_offers(register, offers, chain)
   }
 
   draft

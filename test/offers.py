@@ -44,3 +44,16 @@ households += [household(f"n{n}", access_needs=["hoist"]) for n in range(hoists)
 expected = [f"Withdraw h{n} from a{n}: greater need" for n in range(hoists)]
 expected += [f"Chain {n + 1}: offer h{n} to n{n}" for n in range(hoists)]
 assert next_steps(homes, households) == expected, "the hoists aren't withdrawn"
+
+# Every offer is withdrawn, and then the unanswered half are put back one at a time.
+pairs = hoists // 4
+homes = [home(f"w{n}", vacant=True, adaptations=["hoist", "wheelchair"]) for n in range(pairs)]
+homes += [home(f"h{n}", vacant=True, adaptations=["hoist"]) for n in range(pairs)]
+households = [accepting(f"a{n}", f"w{n}") for n in range(pairs)]
+households += [household(f"k{n}", offer={"home": f"h{n}"}) for n in range(pairs)]
+households += [household(f"n{n}", access_needs=["hoist"]) for n in range(pairs)]
+households += [household(f"s{n}", access_needs=["wheelchair"]) for n in range(pairs)]
+expected = [f"Withdraw w{n} from a{n}: greater need" for n in range(pairs)]
+expected += [f"Chain {n + 1}: offer w{n} to n{n}" for n in range(pairs)]
+expected += [f"Chain {pairs + n + 1}: wait for k{n} to answer on h{n}" for n in range(pairs)]
+assert next_steps(homes, households) == expected, "the hoists aren't put back"
