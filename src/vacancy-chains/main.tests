@@ -697,3 +697,19 @@ test "an offer that no other depends on gives way before an earlier one in the p
     )
   })
 }
+
+test "nobody under 16 shares with anyone of 21 or over, whatever the trust's ages" with scenarios {
+  (al_born, bo_born, bedrooms) = each(
+    ("1980-05-01", "2021-05-01", "2: Al, Bo"),
+    ("2006-01-06", "2011-01-07", "2: Al, Bo"),
+    ("2006-01-07", "2011-01-07", "1: Al + Bo"),
+    ("2006-01-06", "2011-01-06", "1: Al + Bo"),
+  )
+  al = Person { name: "Al", born: samples.date(al_born), sex: :male }
+  bo = Person { name: "Bo", born: samples.date(bo_born), sex: :male }
+  var records = records_of([], [Household { ..applicant("Lee"), members: [al, bo] }])
+  records.sharing.same_sex_under = 100
+  with_tool(() => {
+    expect output_of("needs", records).ends_with("  {bedrooms}\n")
+  })
+}
