@@ -78,10 +78,12 @@ pub spec fn is_best_arrangement(
   }
 }
 
-// Nobody under 16 shares the room with someone who's past both of the trust's age limits.
+// Nobody under 16 shares the room with someone who's 21 or over, or is past both of the trust's age
+// limits.
 pub spec fn keeps_children_apart(rules: SharingRules, room: Bedroom, on: Date) -> Bool {
   :shared(a, b) = room else return true
   if is_under(16, a.born, on) or is_under(16, b.born, on) {
-    are_both_under(max(rules.any_sex_under, rules.same_sex_under), a, b, on)
+    are_both_under(21, a, b, on)
+      and are_both_under(max(rules.any_sex_under, rules.same_sex_under), a, b, on)
   }
 }
