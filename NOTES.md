@@ -31,6 +31,8 @@ None.
 15. `next` only asks for an offer when every eligible household of higher priority has a sure offer.
     It only says `nobody` when every eligible household has one.
 16. No offer is listed for `greater need` if it could be put back as README.md says.
+17. Whatever the trust's ages, nobody under 16 shares a bedroom with anyone who's 21 or over on the
+    plan's date.
 
 ## Other rules
 - One mistake in the records refuses them all, and only the first is reported. An unknown or

@@ -7,6 +7,10 @@ import ./sharing_promises {
   is_under, may_share,
 }
 
+// Whatever a trust's own ages are, no child shares a bedroom with an adult.
+const child_under = 16
+const adult_from = 21
+
 pub type Name = Text where is_name(it), "must be one line of text that isn't blank"
 pub type Years = Int where it >= 0
 pub type Sex = female | male
@@ -60,14 +64,17 @@ internal fn SharingRules.can_share(self, a: Person, b: Person, on: Date) -> Bool
   }
 
   if a.needs_own_room or b.needs_own_room { return false }
+
+  (first_born, last_born) = if a.born <= b.born { (a.born, b.born) } else { (b.born, a.born) }
+  elder_age = age(first_born, on)
+  if elder_age >= adult_from and age(last_born, on) < child_under { return false }
+
   if a.partner is not none or b.partner is not none {
     return a.partner == b.name and b.partner == a.name
   }
 
-  (first_born, last_born) = if a.born <= b.born { (a.born, b.born) } else { (b.born, a.born) }
   if @age_gap_under is some(limit) and age(first_born, last_born) >= limit { return false }
 
-  elder_age = age(first_born, on)
   is_same_sex = a.sex is not none and a.sex == b.sex
   elder_age < @any_sex_under or (is_same_sex and elder_age < @same_sex_under)
 }

@@ -49,6 +49,12 @@ test "young children share whatever their sex, and older ones only with the same
   expect rooms_for([aged(16, :male), aged(15, :male)]) == 2
 }
 
+test "a sister of 16 to 20 can share with an adult or with a child, and saves a room either way" {
+  rules = SharingRules { ..usual, same_sex_under: 100 }
+  expect rooms_for([30, 20, 16, 5].map(years => aged(years, :female)), rules) == 2
+  expect rooms_for([30, 25, 21, 5].map(years => aged(years, :female)), rules) == 3
+}
+
 test "a bedroom sleeps at most two" {
   expect rooms_for([aged(1, :male), aged(2, :male), aged(3, :male)]) == 2
 }

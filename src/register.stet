@@ -1,12 +1,14 @@
 // The staff's records, once they've been checked and each household's needs have been worked out.
 import time { Date }
-import ./bedrooms { Bedroom, Name, age }
+import ./bedrooms { Bedroom, Name, Person, SharingRules, age }
 import ./records { Home, Household, Records, SpareBedrooms, rank_of }
 import ./records_promises {
   are_a_family, are_consistent, are_separate, has_possible_wait, have_distinct_ids, is_listed,
   is_well_formed,
 }
-import ./sharing_promises { are_partners, is_best_arrangement, is_under, keeps_children_apart }
+import ./sharing_promises {
+  are_partners, beds_for, is_arrangement, is_best_arrangement, is_under, keeps_children_apart,
+}
 
 const least_partner_age = 16
 
@@ -173,6 +175,10 @@ pub fn Register.new(records: Records, date: Date) -> Register fails Problem {
       any entry in entries { entry.offered_home == home }
     }
 
+    invariant every entry in entries {
+      every room in entry.bedrooms { keeps_children_apart(records.sharing, room, date) }
+    }
+
     key = key_of(household.id)
     if household_keys.has(key) { fail Problem.repeated_household(household.id) }
     household_keys.add(key)
@@ -196,6 +202,7 @@ pub fn Register.new(records: Records, date: Date) -> Register fails Problem {
     }
 
     rooms = records.sharing.arrange(household.members, date)
+    proof family_keeps_children_apart(records.sharing, rooms, household.members, date)
     need_rank = rank_of(household.access_needs)
     entries.push(Entry { household, bedrooms: rooms, need_rank, current_home, offered_home })
   }
@@ -296,5 +303,21 @@ fn check_household(household: Household, home_positions: Map<Name, Size>, date: 
   // A slip such as 1920 for 2020 would otherwise go to the head of the list.
   if household.members.all(person => household.waiting_since < person.born) {
     fail Problem.waiting_before_birth(household.id)
+  }
+}
+
+// Partners can share at any age, so this depends on their being at least 16.
+proof fn family_keeps_children_apart(
+  rules: SharingRules,
+  rooms: [Bedroom],
+  members: [Person],
+  date: Date,
+) {
+  require are_a_family(members, date), is_arrangement(rules, rooms, members, date)
+  claim every room in rooms { keeps_children_apart(rules, room, date) } by {
+    if room is :shared(a, b) {
+      prove beds_for(rooms, a) > 0 and beds_for(rooms, b) > 0
+      prove members.has(a) and members.has(b)
+    }
   }
 }

@@ -9,6 +9,9 @@ pub fn years_between(earlier: Date, later: Date) -> Int { earlier.months_until(l
 fn are_roommates(rules: SharingRules, a: Person, b: Person) -> Bool {
   pair = [a, b]
   if pair.any(person => person.needs_own_room) { return false }
+
+  ages = pair.map(person => years_between(person.born, today()))
+  if ages.any(age => age < 16) and ages.any(age => age >= 21) { return false }
   if a.partner == b.name and b.partner == a.name { return true }
   if pair.any(person => person.partner is not none) { return false }
 
@@ -19,8 +22,7 @@ fn are_roommates(rules: SharingRules, a: Person, b: Person) -> Bool {
   }
 
   gap = years_between(min(a.born, b.born), max(a.born, b.born))
-  pair.all(person => years_between(person.born, today()) < limit)
-    and gap < (rules.age_gap_under else Int.max_value())
+  ages.all(age => age < limit) and gap < (rules.age_gap_under else Int.max_value())
 }
 
 // Tries every way to pair people up.

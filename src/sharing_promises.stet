@@ -37,8 +37,11 @@ pub spec fn may_share(rules: SharingRules, a: Person, b: Person, on: Date) -> Bo
     true
   }
 
+  has_child = is_under(16, a.born, on) or is_under(16, b.born, on)
+
   not a.needs_own_room
     and not b.needs_own_room
+    and (not has_child or are_both_under(21, a, b, on))
     and (are_partners(a, b) or (are_single and are_young_enough and are_close_in_age))
 }
 
