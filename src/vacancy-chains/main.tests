@@ -713,3 +713,14 @@ test "nobody under 16 shares with anyone of 21 or over, whatever the trust's age
     expect output_of("needs", records).ends_with("  {bedrooms}\n")
   })
 }
+
+test "sharing ages that are the wrong way round are refused, and equal ones aren't" with scenarios {
+  var records = records_of([vacant("A")], [applicant("Lee")])
+  records.sharing.any_sex_under = 16
+  records.sharing.same_sex_under = 10
+  expect_refusal(records, "any_sex_under is 16, but can't be above same_sex_under, which is 10")
+  expect Register(records, samples.today()) fails Problem(_)
+
+  records.sharing.any_sex_under = 10
+  expect Register(records, samples.today()).entries.size == 1
+}
