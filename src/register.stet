@@ -8,6 +8,7 @@ import ./records_promises {
 }
 import ./sharing_promises {
   are_partners, beds_for, is_arrangement, is_best_arrangement, is_under, keeps_children_apart,
+  keeps_sexes_apart,
 }
 
 const least_partner_age = 16
@@ -139,6 +140,13 @@ pub fn Register.new(records: Records, date: Date) -> Register fails Problem {
   claim if succeeds {
     every entry in result.entries {
       every room in entry.bedrooms { keeps_children_apart(records.sharing, room, date) }
+    }
+  }
+
+  // Nor does a boy share with a girl when two boys would be too old to.
+  claim if succeeds {
+    every entry in result.entries {
+      every room in entry.bedrooms { keeps_sexes_apart(records.sharing, room, date) }
     }
   }
 

@@ -90,3 +90,11 @@ pub spec fn keeps_children_apart(rules: SharingRules, room: Bedroom, on: Date) -
       and are_both_under(max(rules.any_sex_under, rules.same_sex_under), a, b, on)
   }
 }
+
+// Unless they're partners, two who aren't the same sex only share while they're under both limits.
+pub spec fn keeps_sexes_apart(rules: SharingRules, room: Bedroom, on: Date) -> Bool {
+  :shared(a, b) = room else return true
+  are_partners(a, b)
+    or are_same_sex(a, b)
+    or are_both_under(min(rules.any_sex_under, rules.same_sex_under), a, b, on)
+}
