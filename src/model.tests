@@ -81,8 +81,14 @@ pub fn Trust.records(self) -> Records {
     households.reverse()
   }
 
+  // Ages that are the wrong way round would be refused.
+  var sharing = @sharing.rules()
+  if sharing.any_sex_under > sharing.same_sex_under {
+    swap(edit sharing.any_sex_under, edit sharing.same_sex_under)
+  }
+
   Records {
-    sharing: @sharing.rules(),
+    sharing,
     residents_first: @residents_first,
     max_spare_bedrooms: @max_spare_bedrooms,
     homes,

@@ -5,13 +5,15 @@ import ./records { Home, Household, Records }
 import ./sharing_promises { are_partners, is_under }
 
 pub spec fn are_consistent(records: Records, date: Date) -> Bool {
-  have_distinct_ids(records.homes) and every i, household in records.households {
-    is_well_formed(household, records.homes, date)
-      and (if household.lives_in is some(id) {
-        any home in records.homes { home.id == id and not home.vacant }
-      })
-      and every j in 0..i { are_separate(household, records.households[j]) }
-  }
+  records.sharing.any_sex_under <= records.sharing.same_sex_under
+    and have_distinct_ids(records.homes)
+    and every i, household in records.households {
+      is_well_formed(household, records.homes, date)
+        and (if household.lives_in is some(id) {
+          any home in records.homes { home.id == id and not home.vacant }
+        })
+        and every j in 0..i { are_separate(household, records.households[j]) }
+    }
 }
 
 // The ids have the same words, if A to Z count as a to z.

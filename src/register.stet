@@ -1,6 +1,6 @@
 // The staff's records, once they've been checked and each household's needs have been worked out.
 import time { Date }
-import ./bedrooms { Bedroom, Name, Person, SharingRules, age }
+import ./bedrooms { Bedroom, Name, Person, SharingRules, Years, age }
 import ./records { Home, Household, Records, SpareBedrooms, rank_of }
 import ./records_promises {
   are_a_family, are_consistent, are_separate, has_possible_wait, have_distinct_ids, is_listed,
@@ -77,6 +77,7 @@ pub type Problem =
   | underage_partner(household: Name, person: Name)
   | waiting_before_birth(household: Name)
   | offered_twice(home: Name)
+  | sharing_ages_swapped(any_sex_under: Years, same_sex_under: Years)
 
 pub Problem is Shown {
   fn text(self) -> Text {
@@ -101,6 +102,8 @@ pub Problem is Shown {
       :waiting_before_birth(household) =>
         "household {household} starts waiting before its oldest member was born"
       :offered_twice(home) => "home {home} is offered to two households"
+      :sharing_ages_swapped(any_sex, same_sex) =>
+        "any_sex_under is {any_sex}, but can't be above same_sex_under, which is {same_sex}"
     }
   }
 }
@@ -148,6 +151,11 @@ pub fn Register.new(records: Records, date: Date) -> Register fails Problem {
     every entry in result.entries {
       every room in entry.bedrooms { keeps_sexes_apart(records.sharing, room, date) }
     }
+  }
+
+  SharingRules { any_sex_under, same_sex_under, .. } = records.sharing
+  if any_sex_under > same_sex_under {
+    fail Problem.sharing_ages_swapped(any_sex_under, same_sex_under)
   }
 
   home_positions = index_by_id(records.homes)

@@ -719,7 +719,7 @@ test "sharing ages that are the wrong way round are refused, and equal ones aren
   records.sharing.any_sex_under = 16
   records.sharing.same_sex_under = 10
   expect_refusal(records, "any_sex_under is 16, but can't be above same_sex_under, which is 10")
-  expect Register(records, samples.today()) fails Problem(_)
+  expect Register(records, samples.today()) fails :sharing_ages_swapped(16, 10)
 
   records.sharing.any_sex_under = 10
   expect Register(records, samples.today()).entries.size == 1
