@@ -724,3 +724,23 @@ test "sharing ages that are the wrong way round are refused, and equal ones aren
   records.sharing.any_sex_under = 10
   expect Register(records, samples.today()).entries.size == 1
 }
+
+test "an id or a name with a direction mark is refused for its invisible character" with scenarios {
+  (name, path) = each(("Okafor", "households[0].id"), ("Ada", "households[0].members[0].name"))
+  with_tool(() => {
+    expect plan_of(example.replace("\"{name}\"", "\"{name}\u{200f}\""))
+      == refusal("\"{path}\": has an invisible or control character")
+  })
+}
+
+test "an item that's twice in a list is refused" with scenarios {
+  (before, list, path) = each(
+    (`"id": "Okafor"`, `"declined": ["9 Birch Row", "9 Birch Row"]`, "households[0].declined"),
+    (`"id": "Okafor"`, `"access_needs": ["hoist", "hoist"]`, "households[0].access_needs"),
+    (`"id": "4 Alder Close"`, `"adaptations": ["hoist", "hoist"]`, "homes[0].adaptations"),
+  )
+  with_tool(() => {
+    expect plan_of(example.replace(before, "{before}, {list}"))
+      == refusal("\"{path}[1]\": appears twice")
+  })
+}
