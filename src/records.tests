@@ -99,3 +99,34 @@ test "a value that's out of range is refused" {
 
   expect read_with("Okafor", each(" ", `a\nb`)) fails json.Error { path: "households[0].id", .. }
 }
+
+fn refusal_of_id(id: Str) -> Text? {
+  home = `{"id": ` + json.encode(id) + `, "bedrooms": 1, "monthly_cost": 0}`
+  sharing = `{"any_sex_under": 0, "same_sex_under": 0}`
+  _ = Records.from_json(
+    `{"sharing": ` + sharing + `, "households": [], "homes": [` + home + `]}`
+  ) catch e {
+    return "{e.reason}"
+  }
+
+  none
+}
+
+test "whatever its characters, an id is only refused for what's true of it" {
+  // These run past the last of the control characters, the direction marks and the spaces.
+  for char in List.filled_by(0x3100, code => u32(code)).filter_map(code => Char.of(code)) {
+    is_invisible = Int(char) is 0..=0x1f | 0x7f..=0x9f | 0x61c | 0x200e | 0x200f | 0x2028..=0x202e
+      | 0x2066..=0x2069
+    for id in ["{char}", "Kay{char}"] {
+      expected: Text? = if id.is_blank() {
+        "must be one line of text that isn't blank"
+      } else if is_invisible {
+        "has an invisible or control character"
+      } else {
+        none
+      }
+
+      expect refusal_of_id(id) == expected
+    }
+  }
+}
