@@ -11,7 +11,8 @@ import ./sharing_promises {
 const child_under = 16
 const adult_from = 21
 
-pub type Name = Text where is_name(it), "must be one line of text that isn't blank"
+type FilledText = Text where not it.is_blank(), "must be one line of text that isn't blank"
+pub type Name = FilledText where is_printable(it), "has an invisible or control character"
 pub type Years = Int where it >= 0
 pub type Sex = female | male
 
@@ -39,9 +40,7 @@ spec fn Bedroom.sleeps(self, person: Person) -> Bool {
   }
 }
 
-fn is_name(text: Str) -> Bool {
-  not text.is_blank() and not text.chars.any(char => char.is_unsafe_to_print())
-}
+fn is_printable(text: Str) -> Bool { not text.chars.any(char => char.is_unsafe_to_print()) }
 
 // Someone born on 29 February is a year older on 1 March, in a year that has no such day.
 internal fn age(born: Date, on: Date) -> Int {
