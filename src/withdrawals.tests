@@ -54,3 +54,23 @@ test "an offer that gave way isn't listed once a later withdrawal makes room" {
   ]
   expect withdrawn(homes, households) == ["A from Zed: greater need"]
 }
+
+test "an offer is put back with the later ones that fell because it did" {
+  homes = [
+    adapted(vacant("A"), [:hoist]),
+    adapted(vacant("B"), [:hoist, :wheelchair]),
+    occupied("C"),
+    occupied("D"),
+  ]
+  households = [
+    accepting(resident("Kay", "C"), "A"),
+    accepting(applicant("Ann"), "C"),
+    accepting(resident("Zed", "D"), "B"),
+    accepting(applicant("Val"), "D"),
+    needing(applicant("Roy"), [:hoist]),
+    needing(applicant("Sam"), [:wheelchair]),
+  ]
+
+  // Kay's offer goes first, for Roy, and then Zed's for Sam. But Roy can have B, ahead of Sam.
+  expect withdrawn(homes, households) == ["B from Zed: greater need", "D from Val: not free"]
+}
