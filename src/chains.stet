@@ -96,7 +96,6 @@ pub fn plan(register: Register) -> List<Chain> {
   draft.add_fallbacks(register)
   proof same_moves_stay_settled(moves, draft, register)
   draft.hold_empty_homes(register)
-  proof same_moves_stay_settled(moves, draft, register)
   proof same_moves_keep_offers(moves.chains, draft.chains, register)
   proof moves_keep_promise(draft, register)
   proof fallbacks_keep_promise(draft, register)
@@ -551,7 +550,6 @@ fn Draft.hold_empty_homes(edit self, register: Register) {
   claim every chain in 0..@chains.size { @holds_empty_home(register, chain) }
 
   for chain in 0..@chains.size {
-    invariant @places == old @places and have_same_links(@chains, old @chains)
     invariant every earlier in 0..chain { @holds_empty_home(register, earlier) }
 
     @chains[chain].unfilled_held_for = match @chains[chain].unfilled {

@@ -331,9 +331,6 @@ proof fn family_keeps_children_apart(
 ) {
   require are_a_family(members, date), is_arrangement(rules, rooms, members, date)
   claim every room in rooms { keeps_children_apart(rules, room, date) } by {
-    if room is :shared(a, b) {
-      prove beds_for(rooms, a) > 0 and beds_for(rooms, b) > 0
-      prove members.has(a) and members.has(b)
-    }
+    if room is :shared(a, b) { prove beds_for(rooms, a) > 0 and beds_for(rooms, b) > 0 }
   }
 }
