@@ -43,8 +43,8 @@ None.
 - Of the offers that could be withdrawn for greater need, "the first in the plan" is the first that
   `plan` would print: by chain, and then by link.
 - An offer is put back together with the later offers that fell only because it did, or not at all.
-  So it stays withdrawn if one of those would pass over a greater need. A later offer that was itself
-  withdrawn for greater need doesn't return with it, and is looked at afterward.
+  So it stays withdrawn if one of those would pass over a greater need. A later offer that was
+  itself withdrawn for greater need doesn't return with it, and is looked at afterward.
 - Putting an offer back can leave a household with an access need unhoused. The greater need that
   it gave way to may then take the only home that a lesser one could have had.
 - Members of a household need different names, which are compared exactly.

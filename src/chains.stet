@@ -201,9 +201,8 @@ fn uncontested_plan(register: Register, offers: [Size?], returning: Link) -> Dra
     and returning.household < register.entries.size
   claim if result is some(draft) { draft.is_settled(register, offers) }
 
-  // Planning is slow, and this is tried many times. A greater need with no standing offer can only
-  // be sure of a free home, so there's no use in planning if there are too few that they could
-  // have.
+  // Planning is slow, and this is tried many times. Each greater need with no standing offer has to
+  // get a free home to be sure, so there's no use in planning if too few of those would suit them.
   standing = standing_offers(register, offers)
   var in_need = List<read Entry>()
   for position, entry in register.entries {
