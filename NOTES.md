@@ -4,6 +4,8 @@
 None.
 
 ## Rules that always hold
+The words are README.md's.
+
 1. No home goes to two households, and no household is given two homes.
 2. No resident gives up a home without receiving one, and nobody is offered a home that someone
    will still be living in.
@@ -13,30 +15,34 @@ None.
    household has a sure offer of its own, or has one earlier in the same chain, or the plan holds
    the home for it. A recorded offer only stands if every such household has a sure offer.
 5. Nobody without an offer is passed over for a household of lower priority, unless that one has a
-   standing offer of the home. No home stays empty while an eligible household has no offer.
-6. Turning to a fallback cancels nobody else's move. It only takes a household from another chain
+   standing offer of the home, and no home stays empty while an eligible household has no offer.
+   `next` only asks for an offer when every eligible household of higher priority has a sure offer,
+   and only says `nobody` when every eligible household has one.
+6. Being a resident only gives priority if `residents_first` is true, and then only between
+   households of equal access need. There it outranks any waiting date.
+7. Turning to a fallback cancels nobody else's move. It only takes a household from another chain
    to keep rule 4, and the home that it was offered there then has to be offered again.
-7. Everyone has a bed, and nobody shares a bedroom against the trust's rules. A household's bedroom
-   need is the fewest that allows this.
 8. Holds never wait on each other in a circle. A hold lasts while the offer that it waits for is
    held.
-9. Records are refused for the mistakes that README.md and this page list, and for no others.
-10. Every recorded offer is either in the plan as recorded, or listed as withdrawn with its reason.
-11. When nothing is listed as withdrawn, recording an offer that `next` asks for, or a yes to a
+9. Every recorded offer is either in the plan as recorded, or listed as withdrawn with its reason.
+   None is listed for `greater need` if it could be put back.
+10. When nothing is listed as withdrawn, recording an offer that `next` asks for, or a yes to a
     standing one, withdraws nothing and changes no first offer.
-12. With `residents_first` false or left out, being a resident gives no priority.
-13. With it true, an earlier waiting date alone never puts an applicant ahead of a resident.
-14. `residents_first` never outranks an access need. It only decides between households of equal
-    need.
-15. `next` only asks for an offer when every eligible household of higher priority has a sure offer.
-    It only says `nobody` when every eligible household has one.
-16. No offer is listed for `greater need` if it could be put back as README.md says.
-17. Whatever the trust's ages, nobody under 16 shares a bedroom with anyone who's 21 or over on the
-    plan's date.
+11. Everyone has a bed, and nobody shares a bedroom against the trust's rules. Whatever those are,
+    nobody under 16 shares with anyone who's 21 or over on the plan's date. A household's bedroom
+    need is the fewest that allows this.
+12. Records are refused for the mistakes that README.md lists, and for no others.
 
 ## Other rules
-- One mistake in the records refuses them all, and only the first is reported. An unknown or
-  repeated field is a mistake, and so is a `lives_in` or `declined` home that isn't listed.
+- One mistake in the records refuses them all, and only the first is named. A mistake that's found
+  as the file is read comes first, then the sharing ages, then the homes, and then each household in
+  the order listed.
+- Of two ids that are alike, the refusal names the later one, as it was typed.
+- Members' names are compared exactly, so `Di` and `di` are two people.
+- A member whose sex isn't given shares only under `any_sex_under`, or with a partner.
+- Someone born on 29 February is a year older on 1 March, in a year that has no such day.
+- An expected baby is counted by giving it the plan's date as its birth date, and a studio is listed
+  with one bedroom.
 - `"accepted": false` means that there's no answer yet. It isn't a no.
 - Two offers of one home are a mistake even if one of them would be withdrawn. An offer of a home
   that the household has declined, or lives in, is no mistake, and is withdrawn.
@@ -47,25 +53,7 @@ None.
   itself withdrawn for greater need doesn't return with it, and is looked at afterward.
 - Putting an offer back can leave a household with an access need unhoused. The greater need that
   it gave way to may then take the only home that a lesser one could have had.
-- Members of a household need different names, which are compared exactly.
-- Of two ids that are alike, the refusal names the later one, as it was typed.
-- A home can't be vacant and lived in, or be lived in by two listed households.
-- A birth or waiting date after the plan's date is refused as a slip. To count an expected baby,
-  give it the plan's date.
-- Someone born on 29 February is a year older on 1 March, in a year that has no such day.
-- A member whose sex isn't given shares only under `any_sex_under`, or with a partner. Someone with
-  a partner shares with nobody else.
-- Money has at most two decimal places. A home has at least one bedroom, so a studio counts as one.
 - A listed resident is taken to want any home that it's eligible for, even one like its own.
-- Unless `residents_first` is true, residents and applicants share one list, so an applicant who has
-  waited longest ends a chain that a resident would have continued. There are no bands for urgency.
-- `residents_first` also orders the households that a home is held for, since they're listed by
-  priority.
-- `"residents_first": null` is a mistake, and isn't the same as leaving the setting out.
-- An ordinary home's fallback never comes from another chain, however long a household there has
-  waited and however unsure its offer is, and even if it's a resident under `residents_first`. So
-  planning again may not choose the fallback.
-- A household may stand by for several homes, though it can take only one.
 - Nobody passes up a home so that more are housed. Each home goes by priority alone, and swaps with
   no vacancy aren't looked for.
 - Spare bedrooms have no limit unless `max_spare_bedrooms` gives one. Without it, one person who has
