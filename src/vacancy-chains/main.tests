@@ -744,3 +744,149 @@ test "an item that's twice in a list is refused" with scenarios {
       == refusal("\"{path}[1]\": appears twice")
   })
 }
+
+test "an accepted hoist is withdrawn and held while a greater need's own offer isn't sure"
+    with scenarios {
+  homes = [vacant("A"), vacant("C")] + ["B", "D"].map(id => adapted(occupied(id), [:hoist]))
+  lee = resident("Lee", "B")
+  others: List<Household> = [
+    accepting(resident("Kay", "D"), "C"),
+    accepting(applicant("Zed"), "D"),
+    needing(applicant("Roy"), [:hoist]),
+  ]
+  with_tool(() => {
+    expect next_of(homes, [offered(lee, "A")] + others) == steps(
+      ["Chain 1: wait for Lee to answer on A", "Chain 2: hold D for Roy"],
+      ["Withdraw D from Zed: greater need"],
+    )
+    expect next_of(homes, [accepting(lee, "A")] + others)
+      == steps(["Chain 1: offer B to Roy", "Chain 2: all accepted"])
+  })
+}
+
+test "an empty home's hold is printed in order of priority" with scenarios {
+  homes = ["A", "B", "C"].map(id => vacant(id)) + ["D", "E", "F"].map(id => occupied(id))
+  households = [
+    resident("Lee", "D"),
+    resident("Kay", "E"),
+    accepting(resident("Ann", "F"), "C"),
+    applicant("Roy", 2022),
+    applicant("Kim", 2021),
+  ]
+  with_tool(() => {
+    expect next_of(homes, households) == steps([
+      "Chain 1: offer A to Lee",
+      "Chain 2: offer B to Kay",
+      "Chain 3: hold F for Kim, Roy",
+    ])
+    expect plan_text(homes, households).lines().last_items(5) == [
+      "Chain 3 houses 1 household",
+      "Home  Offered to  Moving from  Fallback",
+      "C     Ann         F            -",
+      "Hold F until these are sure of their own offers: Kim, Roy",
+      "F is left empty: no eligible household is without an offer.",
+    ]
+  })
+}
+
+test "a later offer that itself gave way to need doesn't return with the one that's put back"
+    with scenarios {
+  homes = [
+    adapted(vacant("A"), [:hoist]),
+    adapted(vacant("B"), [:hoist, :wheelchair]),
+    adapted(occupied("C"), [:sensory]),
+    occupied("D"),
+  ]
+  households = [
+    accepting(resident("Kay", "C"), "A"),
+    accepting(applicant("Ann"), "C"),
+    accepting(resident("Zed", "D"), "B"),
+    accepting(applicant("Val"), "D"),
+    needing(applicant("Roy"), [:hoist]),
+    needing(applicant("Sam"), [:wheelchair]),
+    needing(applicant("Kim"), [:sensory]),
+  ]
+  with_tool(() => {
+    expect next_of(homes, households) == steps(
+      ["Chain 1: offer C to Kim", "Chain 2: offer B to Roy"],
+      [
+        "Withdraw C from Ann: greater need",
+        "Withdraw B from Zed: greater need",
+        "Withdraw D from Val: not free",
+      ],
+    )
+  })
+}
+
+test "an offer that isn't accepted is waited for, even if it jumped the queue" with scenarios {
+  homes = [vacant("A"), vacant("B")]
+  households = [
+    offered(applicant("Lee", 2010), "B"),
+    offered(applicant("Kay", 2026), "A"),
+    applicant("Roy", 2015),
+  ]
+  expect json.encode(records_of(homes, households))
+    .contains(`"offer":{"home":"B","accepted":false}`)
+  with_tool(() => {
+    expect next_of(homes, households)
+      == steps(["Chain 1: wait for Kay to answer on A", "Chain 2: wait for Lee to answer on B"])
+    expect plan_text(homes, households).lines().filter(line => line.ends_with("Roy"))
+      == ["A     Kay         -            Roy", "B     Lee         -            Roy"]
+  })
+}
+
+test "the order of listing adapted homes can decide whether a lesser need is housed"
+    with scenarios {
+  a = adapted(vacant("A"), [:hoist, :wheelchair])
+  b = adapted(vacant("B"), [:hoist])
+  households = [
+    needing(applicant("Roy"), [:hoist]),
+    needing(applicant("Sam"), [:wheelchair]),
+    applicant("Ann"),
+  ]
+  with_tool(() => {
+    expect next_of([a, b], households)
+      == steps(["Chain 1: offer A to Roy", "Chain 2: offer B to Ann"])
+    expect next_of([b, a], households)
+      == steps(["Chain 1: offer B to Roy", "Chain 2: offer A to Sam"])
+  })
+}
+
+test "only the first mistake is named" with scenarios {
+  (mended, message) = each(
+    (0, "any_sex_under is 16, but can't be above same_sex_under, which is 10"),
+    (1, "home a is listed twice"),
+    (2, "household Lee starts waiting after the date of the plan"),
+    (3, "household Kay names Z, which isn't a listed home"),
+  )
+  var records = records_of([vacant("A")], [applicant("Lee"), resident("Kay", "Z")])
+  if mended < 1 {
+    swap(edit records.sharing.any_sex_under, edit records.sharing.same_sex_under)
+  }
+
+  if mended < 2 { records.homes.push(occupied("a")) }
+  if mended < 3 { records.households[0] = applicant("Lee", 2028) }
+  expect_refusal(records, message)
+}
+
+test "needs counts a birthday on 29 February from 1 March, in a year with no such day"
+    with scenarios {
+  members = [
+    Person { name: "Di", born: samples.date("2021-05-01"), sex: :female },
+    Person { name: "Bo", born: samples.date("2020-02-29"), sex: :male },
+    Person { name: "Al", born: samples.date("1980-05-01") },
+  ]
+  lee = Household { ..paying(needing(applicant("Lee"), [:sensory, :hoist]), 512.5), members }
+  input = json.encode(records_of([], [lee]))
+  (on, bedrooms) = each(("2030-02-28", "2: Al, Bo + Di"), ("2030-03-01", "3: Al, Bo, Di"))
+  expected = """
+    Needs on {on}
+
+    Household  Waiting since  Can pay  Access          Bedrooms
+    Lee        2020-01-01      512.50  sensory, hoist  {bedrooms}
+
+    """
+  with_tool(() => {
+    expect run_command("needs - --on {on}", input: input) == CommandResult { stdout: expected }
+  })
+}
