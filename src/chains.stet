@@ -1,5 +1,6 @@
 // Offers each vacant home, and then each home that those moves would free.
-part proofs/chains, proofs/recording
+part fallbacks, holds
+part proofs/chains, proofs/fallbacks, proofs/holds, proofs/recording
 
 import ./priority { by_priority, comes_before, is_eligible, next_in_line }
 import ./promises {
@@ -394,83 +395,6 @@ fn Draft.add_link(edit self, register: Register, chain: Size, take link: Link) {
   @chains[chain].links.push(link)
 }
 
-// Whether a household would be left with no offer if the one at `refused` were turned down by
-// someone else.
-fn is_free_after(offer: Place?, refused: Place) -> Bool {
-  place = offer else return true
-  place.chain == refused.chain and place.link > refused.link
-}
-
-// Whether a household could still end up with no offer, once the moves before `refused` are going
-// ahead.
-fn is_unsure_after(offer: Place?, refused: Place) -> Bool {
-  place = offer else return true
-  if place.chain == refused.chain { place.link > refused.link } else { not place.is_sure }
-}
-
-fn Draft.fallback_for(self, register: Register, home: Size, refused: Place) -> Size? {
-  proved require home < register.homes.size and @places.size == register.entries.size
-  claim @is_fallback(register, home, refused, result)
-
-  free = next_in_line(register, home, @places.map(offer => is_free_after(offer, refused)))
-  if register.homes[home].adaptations.is_empty() { return free }
-
-  // An adapted home isn't given away while a greater need may yet be left with nothing.
-  free_rank = free.map(position => register.entries[position].need_rank) else 0
-  is_in_greater_need = List.filled_by(@places.size, other => {
-    register.entries[other].need_rank > free_rank and is_unsure_after(@places[other], refused)
-  })
-
-  next_in_line(register, home, is_in_greater_need) else free
-}
-
-// Whether an offer is in some chain other than this one, and isn't sure.
-fn is_waiting_elsewhere(offer: Place?, chain: Size) -> Bool {
-  offer is some(place) and place.chain != chain and not place.is_sure
-}
-
-// A free home is held for any higher priority, or for anyone if it's offered to nobody. Another is
-// only held for a greater need.
-fn Draft.holds_for(
-  self,
-  register: Register,
-  home: Size,
-  offered: Size?,
-  chain: Size,
-  is_free: Bool,
-) -> List<Size> {
-  proved require home < register.homes.size
-  proved require if offered is some(household) { household < register.entries.size }
-  proved require @places.size == register.entries.size
-  claim @are_holds(register, home, offered, chain, is_free, result)
-
-  if not is_free and register.homes[home].adaptations.is_empty() { return [] }
-
-  var waiting = List<Size>()
-  for position, entry in register.entries {
-    invariant every i, other in waiting {
-      other < position and every j in 0..i { waiting[j] < other }
-    }
-
-    invariant every other: Size {
-      waiting.has(other)
-        == (other < position and @is_held_for(register, home, offered, chain, is_free, other))
-    }
-
-    if not is_waiting_elsewhere(@places[position], chain) { continue }
-
-    comes_first = match offered {
-      some(household) if is_free => comes_before(register, position, household)
-      some(household) => entry.need_rank > register.entries[household].need_rank
-      none => is_free
-    }
-
-    if comes_first and is_eligible(register, entry, register.homes[home]) { waiting.push(position) }
-  }
-
-  by_priority(register, waiting)
-}
-
 // Whether an eligible household of greater need than the link's has no sure offer.
 fn Draft.is_contested(self, register: Register, link: Link) -> Bool {
   proved require link.home < register.homes.size and link.household < register.entries.size
@@ -526,34 +450,4 @@ fn Draft.next_to_withdraw(self, register: Register) -> Size? {
   }
 
   best
-}
-
-fn Draft.add_fallbacks(edit self, register: Register) {
-  proved require @is_sound(register)
-  claim @places == old @places and has_same_moves(@chains, old @chains)
-  claim every at, chain in @chains { @has_fallbacks(register, at, chain.links.size) }
-
-  for chain in 0..@chains.size {
-    for link in 0..@chains[chain].links.size {
-      invariant @has_fallbacks(register, chain, link)
-
-      home = @chains[chain].links[link].home
-      @chains[chain].links[link].fallback = @fallback_for(register, home, Place { chain, link })
-    }
-  }
-}
-
-fn Draft.hold_empty_homes(edit self, register: Register) {
-  proved require @is_sound(register)
-  claim @places == old @places and have_same_links(@chains, old @chains)
-  claim every chain in 0..@chains.size { @holds_empty_home(register, chain) }
-
-  for chain in 0..@chains.size {
-    invariant every earlier in 0..chain { @holds_empty_home(register, earlier) }
-
-    @chains[chain].unfilled_held_for = match @chains[chain].unfilled {
-      some(home) => @holds_for(register, home, none, chain, @chains[chain].is_all_accepted())
-      none => []
-    }
-  }
 }

@@ -205,140 +205,10 @@ spec fn Draft.no_chain_outgrows_offers(self) -> Bool {
   }
 }
 
-// The first `count` links of the chain have their fallbacks.
-spec fn Draft.has_fallbacks(self, register: Register, chain: Size, count: Int) -> Bool {
-  chain < @chains.size and every at, link in @chains[chain].links {
-    if at < count {
-      @is_fallback(register, link.home, Place { chain, link: at }, link.fallback)
-    }
-  }
-}
-
-// The promises about a link's fallback, in terms of `places`.
-spec fn Draft.is_fallback(
-  self,
-  register: Register,
-  home: Size,
-  refused: Place,
-  choice: Size?,
-) -> Bool {
-  (if choice is some(fallback) {
-    may_have(register, fallback, home)
-      and fallback < @places.size
-      and (is_free_after(@places[fallback], refused)
-        or @is_first_in_need(register, home, refused, fallback))
-  })
-    and every other, offer in @places {
-      if may_have(register, other, home) {
-        (if is_free_after(offer, refused) {
-          choice is some(fallback) and not is_ahead(register, other, fallback)
-        })
-          and if is_unsure_after(offer, refused) and needs_adaptations_of(register, other, home) {
-            choice is some(fallback)
-              and needs_adaptations_of(register, fallback, home)
-              and not has_greater_need(register, other, fallback)
-          }
-      }
-    }
-}
-
-spec fn Draft.is_first_in_need(
-  self,
-  register: Register,
-  home: Size,
-  refused: Place,
-  household: Size,
-) -> Bool {
-  household < @places.size
-    and is_unsure_after(@places[household], refused)
-    and needs_adaptations_of(register, household, home)
-    and every other, offer in @places {
-      if may_have(register, other, home) and is_unsure_after(offer, refused) {
-        not is_ahead(register, other, household)
-          and if is_free_after(offer, refused) { has_greater_need(register, household, other) }
-      }
-    }
-}
-
-// What the planner reads from each household's place is what the promise reads from the chains.
-proof fn fallbacks_keep_promise(draft: Draft, register: Register) {
-  require draft.places_match(), draft.places.size == register.entries.size
-  require every at, chain in draft.chains { draft.has_fallbacks(register, at, chain.links.size) }
-  claim promises.fallbacks_are_next_in_line(register, draft.chains)
-  claim promises.fallbacks_keep_to_greatest_need(register, draft.chains)
-}
-
-// The promises about a link's holds, in terms of `places`.
-spec fn Draft.are_holds(
-  self,
-  register: Register,
-  home: Size,
-  offered: Size?,
-  chain: Size,
-  is_free: Bool,
-  held_for: [Size],
-) -> Bool {
-  is_in_priority_order(register, held_for) and every other: Size {
-    held_for.has(other) == @is_held_for(register, home, offered, chain, is_free, other)
-  }
-}
-
-spec fn Draft.is_held_for(
-  self,
-  register: Register,
-  home: Size,
-  offered: Size?,
-  chain: Size,
-  is_free: Bool,
-  other: Size,
-) -> Bool {
-  may_have(register, other, home)
-    and match offered {
-      some(household) => has_greater_need(register, other, household)
-        or (is_free and is_ahead(register, other, household))
-      none => is_free
-    }
-    and other < @places.size
-    and is_waiting_elsewhere(@places[other], chain)
-}
-
-// A higher priority was offered a home first. That offer is sure, or it waits on another chain.
-proof fn holds_keep_promise(draft: Draft, register: Register) {
-  require draft.is_sound(register), draft.is_uncontested(register)
-  claim promises.standing_offers_keep_to_need(register, draft.chains)
-  claim promises.holds_are_exact(register, draft.chains)
-  claim promises.holds_wait_on_earlier_offers(draft.chains)
-  claim promises.greater_need_is_sure_or_held(register, draft.chains)
-}
-
-spec fn Draft.holds_empty_home(self, register: Register, chain: Size) -> Bool {
-  Chain { links, unfilled, unfilled_held_for } = @chains.get(chain) else return false
-  home = unfilled else return unfilled_held_for.is_empty()
-  is_free = is_accepted_before(@chains[chain], links.size)
-  @are_holds(register, home, none, chain, is_free, unfilled_held_for)
-}
-
-// Whoever is eligible for an empty vacancy has a standing offer, or one of an earlier vacancy.
-proof fn empty_homes_keep_promise(draft: Draft, register: Register) {
-  require draft.is_complete(register)
-  require every chain in 0..draft.chains.size { draft.holds_empty_home(register, chain) }
-  claim promises.empty_homes_are_held(register, draft.chains)
-  claim promises.no_vacancy_is_held(draft.chains)
-}
-
 spec fn have_same_links(a: [Chain], b: [Chain]) -> Bool {
   a.size == b.size and every c, chain in a {
     chain.links == b[c].links and chain.unfilled == b[c].unfilled
   }
-}
-
-// A household that needs the home's adaptations has a greater need than any that doesn't.
-proof fn adapted_homes_keep_promise(draft: Draft, register: Register) {
-  require draft.is_sound(register), draft.is_uncontested(register)
-  require every at, chain in draft.chains { draft.has_fallbacks(register, at, chain.links.size) }
-  claim promises.adapted_homes_go_to_need(register, draft.chains)
-
-  promises.need_comes_first(register)
 }
 
 spec fn has_same_moves(a: [Chain], b: [Chain]) -> Bool {
