@@ -8,7 +8,6 @@ import ./src/chains
 import ./src/records
 import ./src/register
 import ./src/steps
-import ./src/withdrawals as withdrawn
 
 // What staff supply.
 pub type Records = records.Records
@@ -42,8 +41,8 @@ pub type Step = steps.Step
 pub type Hold = steps.Hold
 
 // The recorded offers that don't stand.
-pub type Withdrawal = withdrawn.Withdrawal
-pub type Reason = withdrawn.Reason
+pub type Withdrawal = chains.Withdrawal
+pub type Reason = chains.Reason
 
 // Returns a chain for each vacant home, in the order that the homes are listed.
 pub fn plan(trust: Register) -> List<Chain> {
@@ -58,11 +57,11 @@ pub fn plan(trust: Register) -> List<Chain> {
 // Returns the recorded offers that `plan(trust)` didn't keep, given the chains that it returned.
 // They come in the order that the households are listed.
 pub fn withdrawals(trust: Register, planned: [Chain]) -> List<Withdrawal> {
-  claim result == withdrawn.withdrawals(trust, planned)
+  claim result == chains.withdrawals(trust, planned)
   claim terminates
   claim never panics
 
-  withdrawn.withdrawals(trust, planned)
+  chains.withdrawals(trust, planned)
 }
 
 // Returns what staff should do next in one of a plan's chains.

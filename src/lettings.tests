@@ -1,12 +1,11 @@
 // Plans generated trusts that are partway through their lettings.
-import ./chains { plan }
+import ./chains { Withdrawal, plan, withdrawals }
 import ./model { AdaptedTrust, Trust, carry_out, greater_needs, model_offers, planned_offers }
 import ./promises
 import ./records { Adaptation, Home, Household, RecordedOffer, Records }
 import ./register { Register }
 import ./samples { applicant, needing, occupied, records_of, today }
 import ./steps { next_step }
-import ./withdrawals { Withdrawal, withdrawals }
 
 type Choice = Int where 0 <= it <= 10
 

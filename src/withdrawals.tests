@@ -7,7 +7,7 @@ import ./samples {
 // Describes each withdrawal, as in "A from Lee: not free".
 fn withdrawn(homes: [Home], households: [Household]) -> List<Text> {
   register = Register(records_of(homes, households), today())
-  withdrawals(register, chains.plan(register)).map(withdrawal => {
+  withdrawals(register, plan(register)).map(withdrawal => {
     Withdrawal { home, household, reason } = withdrawal
     "{homes[home].id} from {households[household].id}: {reason.description}"
   })
