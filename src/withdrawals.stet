@@ -126,7 +126,9 @@ fn put_back(register: Register, take kept: List<Size?>, take settled: Draft) -> 
       offers == old kept and draft == old settled
     }
 
-    if draft.lost_to_need(register, offers, household) is some(home) {
+    if register.entries[household].offered_home is some(home)
+        and offers[home] is none
+        and reason_for(register, draft.chains, household, home) == :greater_need {
       // Later offers that fell only because this one did are still in `offers`, so they return too.
       offers[home] = household
       if uncontested_plan(register, offers, Link { home, household }) is some(trial) {
@@ -175,33 +177,21 @@ fn uncontested_plan(register: Register, offers: [Size?], returning: Link) -> Dra
   if draft.next_to_withdraw(register) is none { draft } else { none }
 }
 
-// The home of the household's recorded offer, if that would be listed for `greater need`.
-fn Draft.lost_to_need(self, register: Register, offers: [Size?], household: Size) -> Size? {
-  proved require household < register.entries.size and offers.size == register.homes.size
-  claim if result is some(home) {
-    register.entries[household].offered_home == home
-      and may_have(register, household, home)
-      and offers[home] is none
-  }
-
-  entry = register.entries[household]
-  home = try entry.offered_home
-  is_listed = offers[home] is none
-    and is_eligible(register, entry, register.homes[home])
-    and @chains.any(chain => frees(chain, home))
-  if is_listed { home } else { none }
+// It names a recorded offer that doesn't stand, with the right reason.
+pub spec fn is_explained(register: Register, chains: [Chain], withdrawal: Withdrawal) -> Bool {
+  register.entries.get(withdrawal.household)?.offered_home == withdrawal.home
+    and not has_standing_offer(chains, withdrawal.household)
+    and is_first_reason(register, chains, withdrawal)
 }
 
-// It names a recorded offer that doesn't stand, and no earlier reason is true of that.
-pub spec fn is_explained(register: Register, chains: [Chain], withdrawal: Withdrawal) -> Bool {
+// Its reason is true, and no earlier one is.
+pub spec fn is_first_reason(register: Register, chains: [Chain], withdrawal: Withdrawal) -> Bool {
   Withdrawal { home, household, reason } = withdrawal
-  register.entries.get(household)?.offered_home == home
-    and not has_standing_offer(chains, household)
-    and match reason {
-      :not_eligible => not may_have(register, household, home)
-      :not_free => may_have(register, household, home) and not promises.is_free(chains, home)
-      :greater_need => may_have(register, household, home) and promises.is_free(chains, home)
-    }
+  match reason {
+    :not_eligible => not may_have(register, household, home)
+    :not_free => may_have(register, household, home) and not promises.is_free(chains, home)
+    :greater_need => may_have(register, household, home) and promises.is_free(chains, home)
+  }
 }
 
 // The reasons are read from the finished plan, since one withdrawal can leave another home not
@@ -235,18 +225,25 @@ pub fn withdrawals(register: Register, chains: [Chain]) -> List<Withdrawal> {
     home = entry.offered_home else continue
     if chains.any(chain => keeps_offer_to(chain, household)) { continue }
 
-    reason: Reason = if not is_eligible(register, entry, register.homes[home]) {
-      :not_eligible
-    } else if not chains.any(chain => frees(chain, home)) {
-      :not_free
-    } else {
-      :greater_need
-    }
-
+    reason = reason_for(register, chains, household, home)
     found.push(Withdrawal { home, household, reason })
   }
 
   found
+}
+
+// The first reason that's true of a recorded offer that these chains don't keep.
+fn reason_for(register: Register, chains: [Chain], household: Size, home: Size) -> Reason {
+  proved require household < register.entries.size and home < register.homes.size
+  claim is_first_reason(register, chains, Withdrawal { home, household, reason: result })
+
+  if not is_eligible(register, register.entries[household], register.homes[home]) {
+    :not_eligible
+  } else if not chains.any(chain => frees(chain, home)) {
+    :not_free
+  } else {
+    :greater_need
+  }
 }
 
 fn keeps_offer_to(chain: Chain, household: Size) -> Bool {
@@ -254,7 +251,7 @@ fn keeps_offer_to(chain: Chain, household: Size) -> Bool {
 }
 
 // Whether the home is the chain's vacancy, or is reached from it by accepted offers alone.
-pub fn frees(chain: Chain, home: Size) -> Bool {
+fn frees(chain: Chain, home: Size) -> Bool {
   claim result == promises.is_free([chain], home)
 
   for link in chain.links {
