@@ -1,4 +1,7 @@
 // Decides which recorded offers are withdrawn and which are put back, and reports the reasons.
+//
+// `offers` has, for each home, the household whose recorded offer of it is being kept. A standing
+// offer is contested if it passes over an eligible household of greater need with no sure offer.
 part of chains
 
 pub table Reason | description: Str {
@@ -51,25 +54,34 @@ fn eligible_offers(register: Register) -> List<Size?> {
   offers
 }
 
-// Returns the home of the contested standing offer that should go first: an unanswered one, or else
-// the one with the fewest standing offers after it, and then the first in the plan.
+// Of several contested offers, the lowest in this order goes. The fields are compared in turn, so
+// that's an unanswered offer, or else the one with the fewest standing offers after it, and then
+// the first in the plan. Two offers in one chain can't tie.
+data WithdrawalOrder { is_accepted: Bool, standing_after: Int, chain: Size }
+
+WithdrawalOrder is Ordered
+
+data Candidate { home: Size, order: WithdrawalOrder }
+
+// Returns the home of the contested standing offer that should go first.
 fn Draft.next_to_withdraw(self, register: Register) -> Size? {
   proved require @is_sound(register)
   claim (result is none) == @is_uncontested(register)
   claim if result is some(home) { @has_contested_offer(register, home) }
 
-  var best: Size? = none, least_loss = 0
+  var first: Candidate? = none
   for c, chain in @chains {
-    invariant if best is some(home) {
-      @has_contested_offer(register, home)
+    invariant if first is some(candidate) {
+      @has_contested_offer(register, candidate.home)
     } else {
       every earlier in 0..c { @is_uncontested_from(register, @chains[earlier], 0) }
     }
 
+    // `is_contested` is slow. A chain's last offer would go first, so starting there saves calls.
     standing = chain.links.count(link => link.status != :proposed)
     for at, link in reverse chain.links {
-      invariant if best is some(home) {
-        @has_contested_offer(register, home)
+      invariant if first is some(candidate) {
+        @has_contested_offer(register, candidate.home)
       } else {
         @is_uncontested_from(register, chain, at)
           and every earlier in 0..c { @is_uncontested_from(register, @chains[earlier], 0) }
@@ -77,16 +89,18 @@ fn Draft.next_to_withdraw(self, register: Register) -> Size? {
 
       if link.status == :proposed { continue }
 
-      // An accepted offer is lost along with the standing offers after it.
-      loss = if link.status == :accepted { standing - at } else { 0 }
-      if (best is none or loss < least_loss) and @is_contested(register, link) {
-        best = link.home
-        least_loss = loss
+      order = WithdrawalOrder {
+        is_accepted: link.status == :accepted,
+        standing_after: standing - at - 1,
+        chain: c,
       }
+
+      if first is some(candidate) and candidate.order < order { continue }
+      if @is_contested(register, link) { first = Candidate { home: link.home, order } }
     }
   }
 
-  best
+  first?.home
 }
 
 // Whether an eligible household of greater need than the link's has no sure offer.
