@@ -120,7 +120,7 @@ fn Draft.extend(edit self, register: Register, chain: Size) {
 
   // Each higher priority that's eligible already has its offer, so later turns can't change the
   // holds.
-  held_for = @holds_for(register, home, household, chain, @chains[chain].is_all_accepted())
+  held_for = @holds_for_offer(register, home, chain, household)
   @add_link(register, chain, Link { home, household, held_for })
 }
 

@@ -256,10 +256,16 @@ proof fn offer_stays_sure(replan: Replan, household: Int) {
   accepted_links_stay(replan, place.chain, place.link)
   if link.held_for.first() is some(rival) {
     prove link.status == :proposed and link.held_for.has(rival)
-    prove now.is_held_for(after, link.home, household, place.chain, true, rival)
+    prove now.is_held_for(after, link.home, place.chain, :higher_priority_than(household), rival)
     prove may_have(before, rival, link.home) and is_ahead(before, rival, household)
     prove was.chains[place.chain].links[place.link].status == :proposed
-    prove not was.is_held_for(before, link.home, household, place.chain, true, rival)
+    prove not was.is_held_for(
+      before,
+      link.home,
+      place.chain,
+      :higher_priority_than(household),
+      rival,
+    )
     prove was.is_sure_of_offer(rival)
     offer_stays_sure(replan, rival)
   }

@@ -41,12 +41,10 @@ spec fn stands_on_accepted(chain: Chain) -> Bool {
 
 // The rules for the link at one turn. No later turn can break them.
 spec fn Draft.is_fair(self, register: Register, link: Link, chain: Size, at: Size) -> Bool {
-  spec is_free = chain < @chains.size and is_accepted_before(@chains[chain], at)
   may_have(register, link.household, link.home)
     and (at > 0 or link.held_for.is_empty())
     and if link.status == :proposed {
-      @follows_priority(register, link, chain, at)
-        and @are_holds(register, link.home, link.household, chain, is_free, link.held_for)
+      @follows_priority(register, link, chain, at) and @are_offer_holds(register, link, chain, at)
     } else {
       link.held_for.is_empty() and promises.is_as_recorded(register, link)
     }
