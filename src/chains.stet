@@ -5,7 +5,8 @@
 // - withdrawals.stet decides which those are, by drafting again until none has to go.
 // - holds.stet and fallbacks.stet find each home's holds and its fallback.
 part fallbacks, holds, rounds, withdrawals
-part proofs/fallbacks, proofs/holds, proofs/recording, proofs/rounds, proofs/withdrawals
+part proofs/chains, proofs/fallbacks, proofs/holds, proofs/rounds, proofs/withdrawals
+part proofs/recording
 
 import ./priority { by_priority, comes_before, is_eligible, next_in_line }
 import ./promises {
@@ -67,14 +68,14 @@ pub fn plan(register: Register) -> List<Chain> {
 
   // These two serve `recording_changes_no_offer`.
   claim settled_offers(register) returns _
-  claim has_same_moves(result, settled_offers(register).chains)
+  claim differ_only_in_fallbacks_or_empty_holds(result, settled_offers(register).chains)
 
   var draft = settled_offers(register)
   spec moves = draft
   draft.add_fallbacks(register)
-  proof same_moves_stay_settled(moves, draft, register)
+  proof fallbacks_leave_draft_settled(moves, draft, register)
   draft.hold_empty_homes(register)
-  proof same_moves_keep_offers(moves.chains, draft.chains, register)
+  proof finished_plan_keeps_offers(moves.chains, draft.chains, register)
   proof moves_keep_promise(draft, register)
   proof fallbacks_keep_promise(draft, register)
   proof holds_keep_promise(draft, register)
@@ -92,7 +93,8 @@ pub proof fn recording_changes_no_offer(before: Register, after: Register, link:
     and promises.is_due(planned, link)
     and promises.records_step(before, after, link)
   claim if applies {
-    promises.withdraws_nothing(after, replanned) and promises.have_same_offers(planned, replanned)
+    promises.withdraws_nothing(after, replanned)
+      and promises.plans_have_same_first_offers(planned, replanned)
   }
 
   if applies {
@@ -107,6 +109,6 @@ pub proof fn recording_changes_no_offer(before: Register, after: Register, link:
     first_draft_keeps_eligible_offers(replan.now, after, offers)
     step_records_no_other_offer(replan, planned, link)
     replan_changes_nothing(replan)
-    prove has_same_moves(replanned, replan.now.chains)
+    prove differ_only_in_fallbacks_or_empty_holds(replanned, replan.now.chains)
   }
 }

@@ -102,7 +102,7 @@ test "an adapted home doesn't fall back past a household whose offer depends on 
   expect fallbacks(homes, households) == ["Roy", "Zed, Zed"]
 }
 
-test "a freed adapted home falls back to another chain only if nobody free needs it as much" {
+test "an adapted home only falls back to another chain if nobody without an offer needs it as much" {
   homes = [
     vacant("A"),
     vacant("B"),
@@ -156,7 +156,7 @@ test "one great need comes before several lesser ones, which only break a tie" {
   expect fallbacks(homes, households) == ["Val"]
 }
 
-test "an adapted home falls back to a greater need in another chain, ahead of a free lesser one" {
+test "an adapted home falls back to a greater need in another chain, not a lesser with no offer" {
   homes = [
     adapted(vacant("A", cost: 500), [:hoist, :step_free]),
     vacant("B", cost: 900),

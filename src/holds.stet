@@ -36,7 +36,11 @@ fn Draft.holds_for_offer(
 // A home that's left empty is only held if it's free.
 fn Draft.hold_empty_homes(edit self, register: Register) {
   proved require @is_sound(register)
-  claim @places == old @places and have_same_links(@chains, old @chains)
+  claim @places == old @places and @chains.size == old @chains.size
+  claim every at, chain in @chains {
+    chain.links == (old @chains)[at].links and chain.unfilled == (old @chains)[at].unfilled
+  }
+
   claim every chain in 0..@chains.size { @holds_empty_home(register, chain) }
 
   for chain in 0..@chains.size {

@@ -335,14 +335,14 @@ pub fn model_offers(records: Records) -> List<Offer> {
     sure_elsewhere = sure_offers.filter(offer => offer.chain != offers[at].chain)
     safe = (sure_elsewhere + answered).map(offer => offer.household)
 
-    // A household in need comes from another chain if its need is greater than every free one's.
-    free = queue_for(records, offers[at].home, excluded)
+    // A household in need comes from another chain if its need is greater than all of these.
+    without_offer = queue_for(records, offers[at].home, excluded)
     in_greater_need = queue_for(records, offers[at].home, safe).filter(household => {
       not household.access_needs.is_empty()
-        and free.all(other => need_order(household) < need_order(other))
+        and without_offer.all(other => need_order(household) < need_order(other))
     })
 
-    offers[at].fallback = (in_greater_need + free).first()?.id
+    offers[at].fallback = (in_greater_need + without_offer).first()?.id
     offers[at].held_for = held_for(records, offers, offers[at])
   }
 

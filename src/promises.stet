@@ -322,7 +322,7 @@ pub spec fn no_home_is_wasted(register: Register, chains: [Chain]) -> Bool {
 }
 
 // The household is the first in line of those with no safe offer. It needs the home's adaptations,
-// and has a greater need than any that a refusal at this link would leave free.
+// and has a greater need than any that a refusal at this link would leave with no offer.
 pub spec fn is_first_in_need(
   register: Register,
   chains: [Chain],
@@ -342,8 +342,8 @@ pub spec fn is_first_in_need(
     }
 }
 
-// A fallback is the first in line of the eligible households that a refusal would leave free. It
-// only comes from another chain to keep an adapted home for a greater need.
+// A fallback is the first in line of the eligible households that a refusal would leave with no
+// offer. It only comes from another chain to keep an adapted home for a greater need.
 pub spec fn fallbacks_are_next_in_line(register: Register, chains: [Chain]) -> Bool {
   every c, chain in chains {
     every at, link in chain.links {
@@ -533,12 +533,13 @@ pub spec fn records_step(before: Register, after: Register, link: Link) -> Bool 
     }
 }
 
-pub spec fn has_same_offers(a: Chain, b: Chain) -> Bool {
+// They offer the same homes to the same households, whatever the answers, holds and fallbacks.
+pub spec fn chains_have_same_first_offers(a: Chain, b: Chain) -> Bool {
   a.unfilled == b.unfilled and a.links.size == b.links.size and every at, link in a.links {
     link.home == b.links[at].home and link.household == b.links[at].household
   }
 }
 
-pub spec fn have_same_offers(a: [Chain], b: [Chain]) -> Bool {
-  a.size == b.size and every c, chain in a { has_same_offers(chain, b[c]) }
+pub spec fn plans_have_same_first_offers(a: [Chain], b: [Chain]) -> Bool {
+  a.size == b.size and every c, chain in a { chains_have_same_first_offers(chain, b[c]) }
 }

@@ -21,12 +21,12 @@ spec fn Draft.is_fallback(
   (if choice is some(fallback) {
     may_have(register, fallback, home)
       and fallback < @places.size
-      and (is_free_after(@places[fallback], refused)
+      and (has_no_offer_after(@places[fallback], refused)
         or @is_first_in_need(register, home, refused, fallback))
   })
     and every other, offer in @places {
       if may_have(register, other, home) {
-        (if is_free_after(offer, refused) {
+        (if has_no_offer_after(offer, refused) {
           choice is some(fallback) and not is_ahead(register, other, fallback)
         })
           and if is_unsure_after(offer, refused) and needs_adaptations_of(register, other, home) {
@@ -51,7 +51,7 @@ spec fn Draft.is_first_in_need(
     and every other, offer in @places {
       if may_have(register, other, home) and is_unsure_after(offer, refused) {
         not is_ahead(register, other, household)
-          and if is_free_after(offer, refused) { has_greater_need(register, household, other) }
+          and if has_no_offer_after(offer, refused) { has_greater_need(register, household, other) }
       }
     }
 }

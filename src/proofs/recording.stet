@@ -222,7 +222,7 @@ proof fn turns_agree(replan: Replan, chain: Int, at: Int) {
 
 proof fn chain_agrees(replan: Replan, chain: Int) {
   require replan.is_valid(), replan.keeps_every_offer(), 0 <= chain < replan.was.chains.size
-  claim promises.has_same_offers(replan.was.chains[chain], replan.now.chains[chain])
+  claim promises.chains_have_same_first_offers(replan.was.chains[chain], replan.now.chains[chain])
 
   Replan { was, now, .. } = replan
   spec was_size = was.chains[chain].links.size
@@ -244,7 +244,7 @@ spec fn Draft.is_sure_of_offer(self, household: Int) -> Bool {
 proof fn offer_stays_sure(replan: Replan, household: Int) {
   require replan.is_valid(),
     replan.keeps_every_offer(),
-    promises.have_same_offers(replan.was.chains, replan.now.chains)
+    promises.plans_have_same_first_offers(replan.was.chains, replan.now.chains)
   require replan.was.is_sure_of_offer(household)
   decreases (replan.now.places[household]?.link else 0, replan.now.places[household]?.chain else 0)
   claim replan.now.is_sure_of_offer(household)
@@ -284,7 +284,7 @@ proof fn sure_offer_is_uncontested(draft: Draft, register: Register, household: 
 proof fn link_stays_uncontested(replan: Replan, chain: Int, at: Int) {
   require replan.is_valid(),
     replan.keeps_every_offer(),
-    promises.have_same_offers(replan.was.chains, replan.now.chains)
+    promises.plans_have_same_first_offers(replan.was.chains, replan.now.chains)
   claim if link_at(replan.now.chains, chain, at) is some(link) and link.status != :proposed {
     replan.now.greater_needs_are_sure(replan.after, link)
   }
@@ -306,7 +306,7 @@ proof fn link_stays_uncontested(replan: Replan, chain: Int, at: Int) {
 
 proof fn replan_changes_nothing(replan: Replan) {
   require replan.is_valid()
-  claim promises.have_same_offers(replan.was.chains, replan.now.chains)
+  claim promises.plans_have_same_first_offers(replan.was.chains, replan.now.chains)
   claim replan.now.is_uncontested(replan.after)
   claim promises.withdraws_nothing(replan.after, replan.now.chains)
 
@@ -318,7 +318,9 @@ proof fn replan_changes_nothing(replan: Replan) {
     recorded_offer_stands(replan, household)
   }
 
-  prove every c, chain in was.chains { promises.has_same_offers(chain, now.chains[c]) } by {
+  prove every c, chain in was.chains {
+    promises.chains_have_same_first_offers(chain, now.chains[c])
+  } by {
     chain_agrees(replan, c)
   }
 
@@ -338,7 +340,8 @@ proof fn first_draft_keeps_eligible_offers(draft: Draft, register: Register, off
 }
 
 proof fn step_records_no_other_offer(replan: Replan, planned: [Chain], link: Link) {
-  require replan.was.is_sound(replan.before), has_same_moves(planned, replan.was.chains)
+  require replan.was.is_sound(replan.before),
+    differ_only_in_fallbacks_or_empty_holds(planned, replan.was.chains)
   require promises.withdraws_nothing(replan.before, planned), promises.is_due(planned, link)
   require promises.records_step(replan.before, replan.after, link)
   claim have_same_rules(replan.before, replan.after)

@@ -140,34 +140,3 @@ spec fn Draft.no_chain_outgrows_offers(self) -> Bool {
     chain.links.size <= @places.count(offer => offer is not none)
   }
 }
-
-spec fn have_same_links(a: [Chain], b: [Chain]) -> Bool {
-  a.size == b.size and every c, chain in a {
-    chain.links == b[c].links and chain.unfilled == b[c].unfilled
-  }
-}
-
-spec fn has_same_moves(a: [Chain], b: [Chain]) -> Bool {
-  a.size == b.size and every c, chain in a {
-    chain.unfilled == b[c].unfilled
-      and chain.links.size == b[c].links.size
-      and every l, link in chain.links {
-        link.home == b[c].links[l].home
-          and link.household == b[c].links[l].household
-          and link.status == b[c].links[l].status
-          and link.held_for == b[c].links[l].held_for
-      }
-  }
-}
-
-proof fn same_moves_stay_settled(before: Draft, after: Draft, register: Register) {
-  require before.is_complete(register), before.is_uncontested(register)
-  require after.places == before.places, has_same_moves(after.chains, before.chains)
-  claim after.is_complete(register) and after.is_uncontested(register)
-}
-
-proof fn same_moves_keep_offers(before: [Chain], after: [Chain], register: Register) {
-  require has_same_moves(after, before),
-    promises.free_offers_only_give_way_to_need(register, before)
-  claim promises.free_offers_only_give_way_to_need(register, after)
-}
