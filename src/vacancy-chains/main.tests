@@ -10,14 +10,28 @@ import ../samples {
 
 const example: Str = embed "../../examples/trust.json"
 
-fn with_tool(scene: fn()) {
-  scenarios.run(main, autostart: false, files: [("trust.json", example)], scene)
+// Runs the command on a new machine, whose only file is the example.
+pub fn run_tool(arguments: Str, input: Str = "") -> CommandResult {
+  var outcome = CommandResult {}
+  scenarios.run(main, autostart: false, files: [("trust.json", example)], () => {
+    outcome = run_command(arguments, input: input)
+  })
+
+  outcome
 }
 
-fn plan_of(input: Str) -> CommandResult { run_command("plan - --on 2027-01-06", input: input) }
+// What a command prints for the records. It has to succeed, and report no error.
+pub fn output_of(command: Str, records: Records, on: Str = "2027-01-06") -> Text {
+  outcome = run_tool("{command} - --on {on}", json.encode(records))
+  expect outcome.exit_code == 0 and outcome.stderr == ""
+  outcome.stdout
+}
 
-fn refusal(message: Str) -> CommandResult {
-  CommandResult { exit_code: 1, stderr: "vacancy-chains: {message}\n" }
+// What `next` should print for these steps, after any withdrawals.
+pub fn steps(chains: [Text], withdrawn: [Text] = [], on: Str = "2027-01-06") -> Text {
+  var text = "Next steps on {on}\n\n"
+  if not withdrawn.is_empty() { text.add(withdrawn.join("\n") + "\n\n") }
+  text + chains.join("\n") + "\n"
 }
 
 test "plan prints the example's chain" with scenarios {
@@ -31,9 +45,7 @@ test "plan prints the example's chain" with scenarios {
     2 Cedar Court  Reyes       -              Brandt
 
     """
-  with_tool(() => {
-    expect run_command("plan trust.json --on 2027-01-06") == CommandResult { stdout: expected }
-  })
+  expect run_tool("plan trust.json --on 2027-01-06") == CommandResult { stdout: expected }
 }
 
 test "needs prints who sleeps where" with scenarios {
@@ -48,23 +60,19 @@ test "needs prints who sleeps where" with scenarios {
     Reyes      2026-02-16      800.00  step_free, wheelchair  2: Rosa, Teo
 
     """
-  with_tool(() => {
-    expect run_command("needs trust.json --on 2027-01-06") == CommandResult { stdout: expected }
-  })
+  expect run_tool("needs trust.json --on 2027-01-06") == CommandResult { stdout: expected }
 }
 
 test "plan says when a home is left empty, or none is vacant" with scenarios {
-  with_tool(() => {
-    expect plan_of(example.replace("1150", "1250")).stdout == """
-      Offers on 2027-01-06
+  expect output_of("plan", Records.from_json(example.replace("1150", "1250"))) == """
+    Offers on 2027-01-06
 
-      Chain 1 houses 0 households
-      4 Alder Close is left empty: no eligible household is without an offer.
+    Chain 1 houses 0 households
+    4 Alder Close is left empty: no eligible household is without an offer.
 
-      """
-    expect plan_of(example.replace(`"vacant": true`, `"vacant": false`)).stdout
-      == "Offers on 2027-01-06\n\nNo home is vacant.\n"
-  })
+    """
+  expect output_of("plan", Records.from_json(example.replace(`"vacant": true`, `"vacant": false`)))
+    == "Offers on 2027-01-06\n\nNo home is vacant.\n"
 }
 
 test "plan holds a hoist for a family whose own offer depends on another chain" with scenarios {
@@ -96,9 +104,7 @@ test "plan holds a hoist for a family whose own offer depends on another chain" 
     Hold D until these are sure of their own offers: Roy
 
     """
-  with_tool(() => {
-    expect plan_of(json.encode(records_of(homes, households))) == CommandResult { stdout: expected }
-  })
+  expect output_of("plan", records_of(homes, households)) == expected
 }
 
 test "a chain's holds come in the order of its links, and before its empty home" with scenarios {
@@ -111,14 +117,12 @@ test "a chain's holds come in the order of its links, and before its empty home"
     resident("Zed", "F", 2004),
     needing(applicant("Roy", 2005), [:hoist]),
   ]
-  with_tool(() => {
-    expect plan_of(json.encode(records_of(homes, households))).stdout.lines().last_items(4) == [
-      "D     Zed         F            Roy",
-      "Hold E until these are sure of their own offers: Roy",
-      "Hold D until these are sure of their own offers: Roy",
-      "F is left empty: no eligible household is without an offer.",
-    ]
-  })
+  expect output_of("plan", records_of(homes, households)).lines().last_items(4) == [
+    "D     Zed         F            Roy",
+    "Hold E until these are sure of their own offers: Roy",
+    "Hold D until these are sure of their own offers: Roy",
+    "F is left empty: no eligible household is without an offer.",
+  ]
 }
 
 test "plan prints the withdrawals after its heading" with scenarios {
@@ -141,9 +145,7 @@ test "plan prints the withdrawals after its heading" with scenarios {
     B     Roy         -            -
 
     """
-  with_tool(() => {
-    expect plan_of(json.encode(records)) == CommandResult { stdout: expected }
-  })
+  expect output_of("plan", records) == expected
 }
 
 fn expected_withdrawals(records: Records) -> List<Text> {
@@ -191,11 +193,8 @@ test "plan prints the model's offers, from a generated trust's JSON" (
   adapted_trust: AdaptedTrust,
 ) with scenarios {
   records = each(trust.records(), adapted_trust.records())
-  with_tool(() => {
-    run = plan_of(json.encode(records))
-    expect run.exit_code == 0 and run.stderr == ""
-    expect run.stdout.lines().map(line => line.words().list().join(" ")) == expected_lines(records)
-  })
+  expect output_of("plan", records).lines().map(line => line.words().list().join(" "))
+    == expected_lines(records)
 }
 
 fn empty_step(records: Records, offers: [Offer], chain: Int, home: Str) -> Text {
@@ -233,38 +232,28 @@ test "plan and next print what the model does, partway through a letting" (
   history: History,
 ) with scenarios {
   records = history.apply(each(trust.records(), adapted_trust.records()))
-  with_tool(() => {
-    input = json.encode(records)
-    expect plan_of(input).stdout.lines().map(line => line.words().list().join(" "))
-      == expected_lines(records)
-    expect run_command("next - --on 2027-01-06", input: input)
-      == CommandResult { stdout: expected_steps(records).join("\n") + "\n" }
-  })
+  expect output_of("plan", records).lines().map(line => line.words().list().join(" "))
+    == expected_lines(records)
+  expect output_of("next", records) == expected_steps(records).join("\n") + "\n"
 }
 
 test "a mistake in the records is reported, and no offers are printed" with scenarios {
-  with_tool(() => {
-    expect plan_of(example.replace("940.50", "-1"))
-      == refusal(`"homes[1].monthly_cost": must be at least 0`)
-    expect plan_of(example.replace("Novak", "Okafor"))
-      == refusal("household Okafor is listed twice")
-  })
+  expect_refusal(example.replace("940.50", "-1"), `"homes[1].monthly_cost": must be at least 0`)
+  expect_refusal(example.replace("Novak", "Okafor"), "household Okafor is listed twice")
 }
 
-// Expects each command to refuse the records, and to print nothing else.
-fn expect_refusal(records: Records, message: Str) {
-  with_tool(() => {
-    for command in ["plan", "next", "needs"] {
-      expect run_command("{command} - --on 2027-01-06", input: json.encode(records))
-        == refusal(message)
-    }
-  })
+// Expects each command to refuse the input, and to print nothing else.
+fn expect_refusal(input: Str, message: Str) {
+  for command in ["plan", "next", "needs"] {
+    expect run_tool("{command} - --on 2027-01-06", input)
+      == CommandResult { exit_code: 1, stderr: "vacancy-chains: {message}\n" }
+  }
 }
 
 test "a vacancy that's typed again with a space at the end is refused" with scenarios {
   homes = [vacant("4 Alder Close"), vacant("4 Alder Close ")]
   records = records_of(homes, [applicant("Lee"), applicant("Kay")])
-  expect_refusal(records, "home 4 Alder Close  is listed twice")
+  expect_refusal(json.encode(records), "home 4 Alder Close  is listed twice")
 }
 
 test "two offers of one home, or one of an unlisted home, are refused" with scenarios {
@@ -278,26 +267,24 @@ test "two offers of one home, or one of an unlisted home, are refused" with scen
       "household Lee names Z, which isn't a listed home",
     ),
   )
-  expect_refusal(records_of([vacant("A")], households), message)
+  expect_refusal(json.encode(records_of([vacant("A")], households)), message)
 }
 
 test "a residents_first that isn't true or false is refused by name" with scenarios {
   value = each(`"yes"`, `"true"`, "null", "0", "1", "[]")
   reason = if value == "null" { "is null" } else { "must be true or false" }
   input = example.replace(`"sharing"`, `"residents_first": ` + value + `, "sharing"`)
-  with_tool(() => {
-    for command in ["plan", "next", "needs"] {
-      expect run_command("{command} - --on 2027-01-06", input: input)
-        == refusal(`"residents_first": ` + reason)
-    }
-  })
+  expect_refusal(input, `"residents_first": ` + reason)
 }
 
 test "a partner is refused until their sixteenth birthday" with scenarios {
   al = Person { name: "Al", born: samples.date("1980-05-01"), partner: "Bo" }
   bo = Person { name: "Bo", born: samples.date("2011-01-07"), partner: "Al" }
   kay = Household { ..applicant("Kay"), members: [al, bo] }
-  expect_refusal(records_of([], [kay]), "in household Kay, Bo has a partner but is under 16")
+  expect_refusal(
+    json.encode(records_of([], [kay])),
+    "in household Kay, Bo has a partner but is under 16",
+  )
 
   of_age = Household { ..kay, members: [al, Person { ..bo, born: samples.date("2011-01-06") }] }
   expect Register(records_of([], [of_age]), samples.today()).entries[0].bedrooms.size == 1
@@ -313,7 +300,7 @@ test "a waiting date before the oldest member's birth is refused" with scenarios
   }
 
   expect_refusal(
-    records_of([], [kay]),
+    json.encode(records_of([], [kay])),
     "household Kay starts waiting before its oldest member was born",
   )
 
@@ -322,13 +309,11 @@ test "a waiting date before the oldest member's birth is refused" with scenarios
 }
 
 test "a missing file or a bad date exits with 2" with scenarios {
-  with_tool(() => {
-    expect run_command("plan x --on 2027-01-06")
-      == CommandResult { exit_code: 2, stderr: "vacancy-chains: \"x\": no such file or folder\n" }
-    expect run_command("plan trust.json").exit_code == 2
-    expect run_command(each("next x --on 2027-01-06", "next trust.json")).exit_code == 2
-    expect run_command("plan trust.json --on 2027-02-30").exit_code == 2
-  })
+  expect run_tool("plan x --on 2027-01-06")
+    == CommandResult { exit_code: 2, stderr: "vacancy-chains: \"x\": no such file or folder\n" }
+  expect run_tool("plan trust.json").exit_code == 2
+  expect run_tool(each("next x --on 2027-01-06", "next trust.json")).exit_code == 2
+  expect run_tool("plan trust.json --on 2027-02-30").exit_code == 2
 }
 
 test "damaged records are planned or refused, with no panic" (position: u16, new_byte: u8?) {
@@ -340,21 +325,6 @@ test "damaged records are planned or refused, with no panic" (position: u16, new
   expect report.offers(trust, vacancy_chains.plan(trust)).starts_with("Offers on 2027-01-06\n")
 }
 
-fn next_of(homes: [Home], households: [Household], on: Str = "2027-01-06") -> CommandResult {
-  run_command("next - --on {on}", input: json.encode(records_of(homes, households)))
-}
-
-// The result of `next` when it prints these lines for the chains, after any withdrawals.
-fn steps(chains: [Text], withdrawn: [Text] = [], on: Str = "2027-01-06") -> CommandResult {
-  var text = "Next steps on {on}\n\n"
-  if not withdrawn.is_empty() { text.add(withdrawn.join("\n") + "\n\n") }
-  CommandResult { stdout: text + chains.join("\n") + "\n" }
-}
-
-fn plan_text(homes: [Home], households: [Household]) -> Text {
-  plan_of(json.encode(records_of(homes, households))).stdout
-}
-
 test "next waits for a standing offer, which a refusal elsewhere doesn't move" with scenarios {
   homes = [vacant("A"), vacant("B")]
   households = [
@@ -362,15 +332,13 @@ test "next waits for a standing offer, which a refusal elsewhere doesn't move" w
     offered(applicant("Kay", 2020), "B"),
     applicant("Zed", 2022),
   ]
-  with_tool(() => {
-    expect next_of(homes, households).stdout == """
-      Next steps on 2027-01-06
+  expect output_of("next", records_of(homes, households)) == """
+    Next steps on 2027-01-06
 
-      Chain 1: offer A to Zed
-      Chain 2: wait for Kay to answer on B
+    Chain 1: offer A to Zed
+    Chain 2: wait for Kay to answer on B
 
-      """
-  })
+    """
 }
 
 test "next follows a chain from its first offer to its last, and the plan stays the same"
@@ -381,14 +349,15 @@ test "next follows a chain from its first offer to its last, and the plan stays 
   roy = applicant("Roy", 2021)
   begun = [accepting(lee, "A"), offered(kay, "B"), roy]
   done = [accepting(lee, "A"), accepting(kay, "B"), accepting(roy, "C")]
-  with_tool(() => {
-    expect next_of(homes, [lee, kay, roy]) == steps(["Chain 1: offer A to Lee"])
-    expect next_of(homes, begun) == steps(["Chain 1: wait for Kay to answer on B"])
-    expect next_of(homes, done) == steps(["Chain 1: all accepted"])
-    expect next_of(homes, done[..2]) == steps(["Chain 1: nobody to offer C to"])
-    expect plan_text(homes, begun) == plan_text(homes, [lee, kay, roy])
-    expect plan_text(homes, done) == plan_text(homes, [lee, kay, roy])
-  })
+  expect output_of("next", records_of(homes, [lee, kay, roy])) == steps(["Chain 1: offer A to Lee"])
+  expect output_of("next", records_of(homes, begun))
+    == steps(["Chain 1: wait for Kay to answer on B"])
+  expect output_of("next", records_of(homes, done)) == steps(["Chain 1: all accepted"])
+  expect output_of("next", records_of(homes, done[..2])) == steps(["Chain 1: nobody to offer C to"])
+  expect output_of("plan", records_of(homes, begun))
+    == output_of("plan", records_of(homes, [lee, kay, roy]))
+  expect output_of("plan", records_of(homes, done))
+    == output_of("plan", records_of(homes, [lee, kay, roy]))
 }
 
 test "next withdraws the rest of a chain when a household pulls out" with scenarios {
@@ -397,8 +366,8 @@ test "next withdraws the rest of a chain when a household pulls out" with scenar
     accepting(resident("Kay", "C", 2020), "B"),
     accepting(applicant("Roy", 2021), "C"),
   ]
-  with_tool(() => {
-    expect next_of([vacant("A"), occupied("B"), occupied("C")], households).stdout == """
+  expect output_of("next", records_of([vacant("A"), occupied("B"), occupied("C")], households))
+    == """
       Next steps on 2027-01-06
 
       Withdraw B from Kay: not free
@@ -407,7 +376,6 @@ test "next withdraws the rest of a chain when a household pulls out" with scenar
       Chain 1: offer A to Kay
 
       """
-  })
 }
 
 test "next withdraws a home that a family has outgrown" with scenarios {
@@ -417,11 +385,10 @@ test "next withdraws a home that a family has outgrown" with scenarios {
   homes = [vacant("A", 2), occupied("B")]
   households = [accepting(lee, "A"), offered(applicant("Roy", 2021), "B")]
   withdrawn: List<Text> = ["Withdraw A from Lee: not eligible", "Withdraw B from Roy: not free"]
-  with_tool(() => {
-    expect next_of(homes, households) == steps(["Chain 1: wait for Roy to answer on B"])
-    expect next_of(homes, households, "2027-01-07")
-      == steps(["Chain 1: offer A to Roy"], withdrawn, "2027-01-07")
-  })
+  expect output_of("next", records_of(homes, households))
+    == steps(["Chain 1: wait for Roy to answer on B"])
+  expect output_of("next", records_of(homes, households), "2027-01-07")
+    == steps(["Chain 1: offer A to Roy"], withdrawn, "2027-01-07")
 }
 
 test "next withdraws one hoist for a greater need, unless a third is vacant" with scenarios {
@@ -430,23 +397,21 @@ test "next withdraws one hoist for a greater need, unless a third is vacant" wit
   roy = needing(applicant("Roy", 2026), [:hoist])
   unanswered = [zed, offered(applicant("Kay", 2020), "B"), roy]
   accepted = [zed, accepting(applicant("Kay", 2020), "B"), roy]
-  with_tool(() => {
-    expect next_of(homes[..2], unanswered) == steps(
-      ["Chain 1: all accepted", "Chain 2: offer B to Roy"],
-      ["Withdraw B from Kay: greater need"],
-    )
-    expect next_of(homes[..2], accepted) == steps(
-      ["Chain 1: offer A to Roy", "Chain 2: all accepted"],
-      ["Withdraw A from Zed: greater need"],
-    )
-    expect next_of(homes, unanswered) == steps([
-      "Chain 1: all accepted",
-      "Chain 2: wait for Kay to answer on B",
-      "Chain 3: offer C to Roy",
-    ])
-    expect next_of(homes, accepted)
-      == steps(["Chain 1: all accepted", "Chain 2: all accepted", "Chain 3: offer C to Roy"])
-  })
+  expect output_of("next", records_of(homes[..2], unanswered)) == steps(
+    ["Chain 1: all accepted", "Chain 2: offer B to Roy"],
+    ["Withdraw B from Kay: greater need"],
+  )
+  expect output_of("next", records_of(homes[..2], accepted)) == steps(
+    ["Chain 1: offer A to Roy", "Chain 2: all accepted"],
+    ["Withdraw A from Zed: greater need"],
+  )
+  expect output_of("next", records_of(homes, unanswered)) == steps([
+    "Chain 1: all accepted",
+    "Chain 2: wait for Kay to answer on B",
+    "Chain 3: offer C to Roy",
+  ])
+  expect output_of("next", records_of(homes, accepted))
+    == steps(["Chain 1: all accepted", "Chain 2: all accepted", "Chain 3: offer C to Roy"])
 }
 
 test "next holds homes until the offers that they wait for are sure" with scenarios {
@@ -463,15 +428,13 @@ test "next holds homes until the offers that they wait for are sure" with scenar
     paying(needing(applicant("Sam", 2022), [:wheelchair]), 500),
     paying(applicant("Zed", 2023), 500),
   ]
-  with_tool(() => {
-    expect next_of(homes, [offered(lee, "A")] + others) == steps([
-      "Chain 1: wait for Lee to answer on A",
-      "Chain 2: hold F for Roy",
-      "Chain 3: hold G for Sam",
-    ])
-    expect next_of(homes, [accepting(lee, "A")] + others)
-      == steps(["Chain 1: offer C to Roy", "Chain 2: offer F to Sam", "Chain 3: offer G to Zed"])
-  })
+  expect output_of("next", records_of(homes, [offered(lee, "A")] + others)) == steps([
+    "Chain 1: wait for Lee to answer on A",
+    "Chain 2: hold F for Roy",
+    "Chain 3: hold G for Sam",
+  ])
+  expect output_of("next", records_of(homes, [accepting(lee, "A")] + others))
+    == steps(["Chain 1: offer C to Roy", "Chain 2: offer F to Sam", "Chain 3: offer G to Zed"])
 }
 
 test "next withdraws a swap, since no home is vacant" with scenarios {
@@ -480,17 +443,9 @@ test "next withdraws a swap, since no home is vacant" with scenarios {
     accepting(resident("Kay", "B", 2020), "A"),
   ]
   withdrawn: List<Text> = ["Withdraw B from Lee: not free", "Withdraw A from Kay: not free"]
-  with_tool(() => {
-    expect next_of([occupied("A"), occupied("B")], households)
-      == steps(["No home is vacant."], withdrawn)
-    expect next_of([], []) == steps(["No home is vacant."])
-  })
-}
-
-fn output_of(command: Str, records: Records) -> Text {
-  outcome = run_command("{command} - --on 2027-01-06", input: json.encode(records))
-  expect outcome.exit_code == 0 and outcome.stderr == ""
-  outcome.stdout
+  expect output_of("next", records_of([occupied("A"), occupied("B")], households))
+    == steps(["No home is vacant."], withdrawn)
+  expect output_of("next", records_of([], [])) == steps(["No home is vacant."])
 }
 
 // Both of its applicants have waited longer than both of its residents, who come first.
@@ -505,61 +460,53 @@ fn mixed_trust(
 }
 
 test "residents come first for each offer and fallback of a chain" with scenarios {
-  with_tool(() => {
-    expect output_of("next", mixed_trust()) == steps(["Chain 1: offer A to Lee"]).stdout
-    expect output_of("plan", mixed_trust()) == """
-      Offers on 2027-01-06
+  expect output_of("next", mixed_trust()) == steps(["Chain 1: offer A to Lee"])
+  expect output_of("plan", mixed_trust()) == """
+    Offers on 2027-01-06
 
-      Chain 1 houses 3 households
-      Home  Offered to  Moving from  Fallback
-      A     Lee         B            Kay
-      B     Kay         C            Roy
-      C     Roy         -            Zed
+    Chain 1 houses 3 households
+    Home  Offered to  Moving from  Fallback
+    A     Lee         B            Kay
+    B     Kay         C            Roy
+    C     Roy         -            Zed
 
-      """
-  })
+    """
 }
 
 test "without residents_first the longest wait ends that chain, and needs is the same"
     with scenarios {
   one_list = Records { ..mixed_trust(), residents_first: false }
-  with_tool(() => {
-    expect output_of("needs", one_list) == output_of("needs", mixed_trust())
-    expect output_of("plan", one_list) == """
-      Offers on 2027-01-06
+  expect output_of("needs", one_list) == output_of("needs", mixed_trust())
+  expect output_of("plan", one_list) == """
+    Offers on 2027-01-06
 
-      Chain 1 houses 1 household
-      Home  Offered to  Moving from  Fallback
-      A     Roy         -            Zed
+    Chain 1 houses 1 household
+    Home  Offered to  Moving from  Fallback
+    A     Roy         -            Zed
 
-      """
-  })
+    """
 }
 
 test "an applicant's standing offer takes its turn, though residents come first" with scenarios {
   records = mixed_trust(roy: offered(applicant("Roy", 2018), "A"))
-  with_tool(() => {
-    expect output_of("next", records) == steps(["Chain 1: wait for Roy to answer on A"]).stdout
-    expect output_of("plan", records) == """
-      Offers on 2027-01-06
+  expect output_of("next", records) == steps(["Chain 1: wait for Roy to answer on A"])
+  expect output_of("plan", records) == """
+    Offers on 2027-01-06
 
-      Chain 1 houses 1 household
-      Home  Offered to  Moving from  Fallback
-      A     Roy         -            Lee
+    Chain 1 houses 1 household
+    Home  Offered to  Moving from  Fallback
+    A     Roy         -            Lee
 
-      """
-  })
+    """
 }
 
 test "residents still come first after an applicant's no, or a resident's yes" with scenarios {
   declined = mixed_trust(roy: Household { ..applicant("Roy", 2018), declined: Set.of(["A"]) })
   accepted = mixed_trust(lee: accepting(resident("Lee", "B", 2021), "A"))
-  with_tool(() => {
-    expect output_of("plan", declined) == output_of("plan", mixed_trust())
-    expect output_of("next", declined) == output_of("next", mixed_trust())
-    expect output_of("plan", accepted) == output_of("plan", mixed_trust())
-    expect output_of("next", accepted) == steps(["Chain 1: offer B to Kay"]).stdout
-  })
+  expect output_of("plan", declined) == output_of("plan", mixed_trust())
+  expect output_of("next", declined) == output_of("next", mixed_trust())
+  expect output_of("plan", accepted) == output_of("plan", mixed_trust())
+  expect output_of("next", accepted) == steps(["Chain 1: offer B to Kay"])
 }
 
 test "putting a resident first may leave a home empty, and an applicant with none" with scenarios {
@@ -567,12 +514,10 @@ test "putting a resident first may leave a home empty, and an applicant with non
     [vacant("A", cost: 500), occupied("B", cost: 900)],
     [paying(applicant("Roy", 2018), 500), paying(resident("Lee", "B", 2021), 500)],
   )
-  with_tool(() => {
-    expect output_of("plan", records).lines().last_items(2) == [
-      "A     Lee         B            Roy",
-      "B is left empty: no eligible household is without an offer.",
-    ]
-  })
+  expect output_of("plan", records).lines().last_items(2) == [
+    "A     Lee         B            Roy",
+    "B is left empty: no eligible household is without an offer.",
+  ]
 }
 
 // Lee and Kay can each afford one of the vacancies, and would leave a home that anyone can afford.
@@ -587,31 +532,30 @@ test "a free home is held for a longer wait until that household's own offer is 
   kay = accepting(resident("Kay", "D"), "C")
   roy = paying(applicant("Roy", 2010), 500)
   zed = paying(applicant("Zed", 2026), 500)
-  with_tool(() => {
-    expect next_of(homes, [offered(lee, "A"), kay, roy, zed])
-      == steps(["Chain 1: wait for Lee to answer on A", "Chain 2: hold D for Roy"])
-    expect plan_text(homes, [offered(lee, "A"), kay, roy, zed]) == """
-      Offers on 2027-01-06
+  lee_declines = Household { ..lee, declined: Set.of(["A"]) }
+  expect output_of("next", records_of(homes, [offered(lee, "A"), kay, roy, zed]))
+    == steps(["Chain 1: wait for Lee to answer on A", "Chain 2: hold D for Roy"])
+  expect output_of("plan", records_of(homes, [offered(lee, "A"), kay, roy, zed])) == """
+    Offers on 2027-01-06
 
-      Chain 1 houses 2 households
-      Home  Offered to  Moving from  Fallback
-      A     Lee         B            -
-      B     Roy         -            -
+    Chain 1 houses 2 households
+    Home  Offered to  Moving from  Fallback
+    A     Lee         B            -
+    B     Roy         -            -
 
-      Chain 2 houses 2 households
-      Home  Offered to  Moving from  Fallback
-      C     Kay         D            -
-      D     Zed         -            -
-      Hold D until these are sure of their own offers: Roy
+    Chain 2 houses 2 households
+    Home  Offered to  Moving from  Fallback
+    C     Kay         D            -
+    D     Zed         -            -
+    Hold D until these are sure of their own offers: Roy
 
-      """
-    expect next_of(homes, [accepting(lee, "A"), kay, roy, zed])
-      == steps(["Chain 1: offer B to Roy", "Chain 2: offer D to Zed"])
-    expect next_of(homes, [Household { ..lee, declined: Set.of(["A"]) }, kay, roy, zed])
-      == steps(["Chain 1: nobody to offer A to", "Chain 2: offer D to Roy"])
-    expect next_of(homes, [offered(lee, "A"), kay, roy, offered(zed, "D")])
-      == steps(["Chain 1: wait for Lee to answer on A", "Chain 2: wait for Zed to answer on D"])
-  })
+    """
+  expect output_of("next", records_of(homes, [accepting(lee, "A"), kay, roy, zed]))
+    == steps(["Chain 1: offer B to Roy", "Chain 2: offer D to Zed"])
+  expect output_of("next", records_of(homes, [lee_declines, kay, roy, zed]))
+    == steps(["Chain 1: nobody to offer A to", "Chain 2: offer D to Roy"])
+  expect output_of("next", records_of(homes, [offered(lee, "A"), kay, roy, offered(zed, "D")]))
+    == steps(["Chain 1: wait for Lee to answer on A", "Chain 2: wait for Zed to answer on D"])
 }
 
 test "a free home is held for a resident if residents come first, or else for the longer wait"
@@ -624,10 +568,8 @@ test "a free home is held for a resident if residents come first, or else for th
   ]
   (residents_first, first) = each((true, "Roy"), (false, "Zed"))
   homes = two_dear_vacancies() + [occupied("E", cost: 950)]
-  with_tool(() => {
-    expect output_of("next", Records { ..records_of(homes, households), residents_first })
-      == steps(["Chain 1: wait for Lee to answer on A", "Chain 2: hold D for {first}"]).stdout
-  })
+  expect output_of("next", Records { ..records_of(homes, households), residents_first })
+    == steps(["Chain 1: wait for Lee to answer on A", "Chain 2: hold D for {first}"])
 }
 
 test "a free home that's left empty is held for a household that may still need it" with scenarios {
@@ -635,20 +577,18 @@ test "a free home that's left empty is held for a household that may still need 
   lee = resident("Lee", "B", 2018)
   kay = accepting(resident("Kay", "D"), "C")
   roy = needing(applicant("Roy", 2026), [:hoist])
-  with_tool(() => {
-    expect next_of(homes, [lee, kay, roy])
-      == steps(["Chain 1: offer A to Lee", "Chain 2: hold D for Roy"])
-    expect plan_text(homes, [lee, kay, roy]).lines().last_items(5) == [
-      "Chain 2 houses 1 household",
-      "Home  Offered to  Moving from  Fallback",
-      "C     Kay         D            -",
-      "Hold D until these are sure of their own offers: Roy",
-      "D is left empty: no eligible household is without an offer.",
-    ]
-    expect next_of(homes, [accepting(lee, "A"), kay, roy])
-      == steps(["Chain 1: offer B to Roy", "Chain 2: nobody to offer D to"])
-    expect not plan_text(homes, [accepting(lee, "A"), kay, roy]).contains("Hold")
-  })
+  expect output_of("next", records_of(homes, [lee, kay, roy]))
+    == steps(["Chain 1: offer A to Lee", "Chain 2: hold D for Roy"])
+  expect output_of("plan", records_of(homes, [lee, kay, roy])).lines().last_items(5) == [
+    "Chain 2 houses 1 household",
+    "Home  Offered to  Moving from  Fallback",
+    "C     Kay         D            -",
+    "Hold D until these are sure of their own offers: Roy",
+    "D is left empty: no eligible household is without an offer.",
+  ]
+  expect output_of("next", records_of(homes, [accepting(lee, "A"), kay, roy]))
+    == steps(["Chain 1: offer B to Roy", "Chain 2: nobody to offer D to"])
+  expect not output_of("plan", records_of(homes, [accepting(lee, "A"), kay, roy])).contains("Hold")
 }
 
 test "the last offer in a chain gives way first, and removing it changes nothing else"
@@ -657,11 +597,9 @@ test "the last offer in a chain gives way first, and removing it changes nothing
   lee = accepting(resident("Lee", "B"), "A")
   kay = applicant("Kay")
   roy = needing(applicant("Roy", 2026), [:hoist])
-  with_tool(() => {
-    expect next_of(homes, [lee, accepting(kay, "B"), roy])
-      == steps(["Chain 1: offer B to Roy"], ["Withdraw B from Kay: greater need"])
-    expect next_of(homes, [lee, kay, roy]) == steps(["Chain 1: offer B to Roy"])
-  })
+  expect output_of("next", records_of(homes, [lee, accepting(kay, "B"), roy]))
+    == steps(["Chain 1: offer B to Roy"], ["Withdraw B from Kay: greater need"])
+  expect output_of("next", records_of(homes, [lee, kay, roy])) == steps(["Chain 1: offer B to Roy"])
 }
 
 test "an offer that gave way is put back when a later withdrawal makes room" with scenarios {
@@ -673,12 +611,10 @@ test "an offer that gave way is put back when a later withdrawal makes room" wit
     needing(applicant("Sam", 2026), [:wheelchair]),
     applicant("Ann", 2018),
   ]
-  with_tool(() => {
-    expect next_of(homes, households[..each(5, 4)]) == steps(
-      ["Chain 1: offer A to Roy", "Chain 2: wait for Kay to answer on B"],
-      ["Withdraw A from Zed: greater need"],
-    )
-  })
+  expect output_of("next", records_of(homes, households[..each(5, 4)])) == steps(
+    ["Chain 1: offer A to Roy", "Chain 2: wait for Kay to answer on B"],
+    ["Withdraw A from Zed: greater need"],
+  )
 }
 
 test "an offer that no other depends on gives way before an earlier one in the plan"
@@ -690,12 +626,10 @@ test "an offer that no other depends on gives way before an earlier one in the p
     accepting(applicant("Kay"), "B"),
     needing(applicant("Roy", 2026), [:hoist]),
   ]
-  with_tool(() => {
-    expect next_of(homes, households) == steps(
-      ["Chain 1: all accepted", "Chain 2: offer B to Roy"],
-      ["Withdraw B from Kay: greater need"],
-    )
-  })
+  expect output_of("next", records_of(homes, households)) == steps(
+    ["Chain 1: all accepted", "Chain 2: offer B to Roy"],
+    ["Withdraw B from Kay: greater need"],
+  )
 }
 
 test "nobody under 16 shares with anyone of 21 or over, whatever the trust's ages" with scenarios {
@@ -709,16 +643,17 @@ test "nobody under 16 shares with anyone of 21 or over, whatever the trust's age
   bo = Person { name: "Bo", born: samples.date(bo_born), sex: :male }
   var records = records_of([], [Household { ..applicant("Lee"), members: [al, bo] }])
   records.sharing.same_sex_under = 100
-  with_tool(() => {
-    expect output_of("needs", records).ends_with("  {bedrooms}\n")
-  })
+  expect output_of("needs", records).ends_with("  {bedrooms}\n")
 }
 
 test "sharing ages that are the wrong way round are refused, and equal ones aren't" with scenarios {
   var records = records_of([vacant("A")], [applicant("Lee")])
   records.sharing.any_sex_under = 16
   records.sharing.same_sex_under = 10
-  expect_refusal(records, "any_sex_under is 16, but can't be above same_sex_under, which is 10")
+  expect_refusal(
+    json.encode(records),
+    "any_sex_under is 16, but can't be above same_sex_under, which is 10",
+  )
   expect Register(records, samples.today()) fails :sharing_ages_swapped(16, 10)
 
   records.sharing.any_sex_under = 10
@@ -727,10 +662,10 @@ test "sharing ages that are the wrong way round are refused, and equal ones aren
 
 test "an id or a name with a direction mark is refused for its invisible character" with scenarios {
   (name, path) = each(("Okafor", "households[0].id"), ("Ada", "households[0].members[0].name"))
-  with_tool(() => {
-    expect plan_of(example.replace("\"{name}\"", "\"{name}\u{200f}\""))
-      == refusal("\"{path}\": has an invisible or control character")
-  })
+  expect_refusal(
+    example.replace("\"{name}\"", "\"{name}\u{200f}\""),
+    "\"{path}\": has an invisible or control character",
+  )
 }
 
 test "an item that's twice in a list is refused" with scenarios {
@@ -739,10 +674,7 @@ test "an item that's twice in a list is refused" with scenarios {
     (`"id": "Okafor"`, `"access_needs": ["hoist", "hoist"]`, "households[0].access_needs"),
     (`"id": "4 Alder Close"`, `"adaptations": ["hoist", "hoist"]`, "homes[0].adaptations"),
   )
-  with_tool(() => {
-    expect plan_of(example.replace(before, "{before}, {list}"))
-      == refusal("\"{path}[1]\": appears twice")
-  })
+  expect_refusal(example.replace(before, "{before}, {list}"), "\"{path}[1]\": appears twice")
 }
 
 test "an accepted hoist is withdrawn and held while a greater need's own offer isn't sure"
@@ -754,14 +686,12 @@ test "an accepted hoist is withdrawn and held while a greater need's own offer i
     accepting(applicant("Zed"), "D"),
     needing(applicant("Roy"), [:hoist]),
   ]
-  with_tool(() => {
-    expect next_of(homes, [offered(lee, "A")] + others) == steps(
-      ["Chain 1: wait for Lee to answer on A", "Chain 2: hold D for Roy"],
-      ["Withdraw D from Zed: greater need"],
-    )
-    expect next_of(homes, [accepting(lee, "A")] + others)
-      == steps(["Chain 1: offer B to Roy", "Chain 2: all accepted"])
-  })
+  expect output_of("next", records_of(homes, [offered(lee, "A")] + others)) == steps(
+    ["Chain 1: wait for Lee to answer on A", "Chain 2: hold D for Roy"],
+    ["Withdraw D from Zed: greater need"],
+  )
+  expect output_of("next", records_of(homes, [accepting(lee, "A")] + others))
+    == steps(["Chain 1: offer B to Roy", "Chain 2: all accepted"])
 }
 
 test "an empty home's hold is printed in order of priority" with scenarios {
@@ -773,20 +703,15 @@ test "an empty home's hold is printed in order of priority" with scenarios {
     applicant("Roy", 2022),
     applicant("Kim", 2021),
   ]
-  with_tool(() => {
-    expect next_of(homes, households) == steps([
-      "Chain 1: offer A to Lee",
-      "Chain 2: offer B to Kay",
-      "Chain 3: hold F for Kim, Roy",
-    ])
-    expect plan_text(homes, households).lines().last_items(5) == [
-      "Chain 3 houses 1 household",
-      "Home  Offered to  Moving from  Fallback",
-      "C     Ann         F            -",
-      "Hold F until these are sure of their own offers: Kim, Roy",
-      "F is left empty: no eligible household is without an offer.",
-    ]
-  })
+  expect output_of("next", records_of(homes, households))
+    == steps(["Chain 1: offer A to Lee", "Chain 2: offer B to Kay", "Chain 3: hold F for Kim, Roy"])
+  expect output_of("plan", records_of(homes, households)).lines().last_items(5) == [
+    "Chain 3 houses 1 household",
+    "Home  Offered to  Moving from  Fallback",
+    "C     Ann         F            -",
+    "Hold F until these are sure of their own offers: Kim, Roy",
+    "F is left empty: no eligible household is without an offer.",
+  ]
 }
 
 test "a later offer that itself gave way to need doesn't return with the one that's put back"
@@ -806,16 +731,14 @@ test "a later offer that itself gave way to need doesn't return with the one tha
     needing(applicant("Sam"), [:wheelchair]),
     needing(applicant("Kim"), [:sensory]),
   ]
-  with_tool(() => {
-    expect next_of(homes, households) == steps(
-      ["Chain 1: offer C to Kim", "Chain 2: offer B to Roy"],
-      [
-        "Withdraw C from Ann: greater need",
-        "Withdraw B from Zed: greater need",
-        "Withdraw D from Val: not free",
-      ],
-    )
-  })
+  expect output_of("next", records_of(homes, households)) == steps(
+    ["Chain 1: offer C to Kim", "Chain 2: offer B to Roy"],
+    [
+      "Withdraw C from Ann: greater need",
+      "Withdraw B from Zed: greater need",
+      "Withdraw D from Val: not free",
+    ],
+  )
 }
 
 test "an offer that isn't accepted is waited for, even if it jumped the queue" with scenarios {
@@ -827,12 +750,11 @@ test "an offer that isn't accepted is waited for, even if it jumped the queue" w
   ]
   expect json.encode(records_of(homes, households))
     .contains(`"offer":{"home":"B","accepted":false}`)
-  with_tool(() => {
-    expect next_of(homes, households)
-      == steps(["Chain 1: wait for Kay to answer on A", "Chain 2: wait for Lee to answer on B"])
-    expect plan_text(homes, households).lines().filter(line => line.ends_with("Roy"))
-      == ["A     Kay         -            Roy", "B     Lee         -            Roy"]
-  })
+  expect output_of("next", records_of(homes, households))
+    == steps(["Chain 1: wait for Kay to answer on A", "Chain 2: wait for Lee to answer on B"])
+  printed = output_of("plan", records_of(homes, households))
+  expect printed.lines().filter(line => line.ends_with("Roy"))
+    == ["A     Kay         -            Roy", "B     Lee         -            Roy"]
 }
 
 test "the order of listing adapted homes can decide whether a lesser need is housed"
@@ -844,12 +766,10 @@ test "the order of listing adapted homes can decide whether a lesser need is hou
     needing(applicant("Sam"), [:wheelchair]),
     applicant("Ann"),
   ]
-  with_tool(() => {
-    expect next_of([a, b], households)
-      == steps(["Chain 1: offer A to Roy", "Chain 2: offer B to Ann"])
-    expect next_of([b, a], households)
-      == steps(["Chain 1: offer B to Roy", "Chain 2: offer A to Sam"])
-  })
+  expect output_of("next", records_of([a, b], households))
+    == steps(["Chain 1: offer A to Roy", "Chain 2: offer B to Ann"])
+  expect output_of("next", records_of([b, a], households))
+    == steps(["Chain 1: offer B to Roy", "Chain 2: offer A to Sam"])
 }
 
 test "only the first mistake is named" with scenarios {
@@ -866,7 +786,7 @@ test "only the first mistake is named" with scenarios {
 
   if mended < 2 { records.homes.push(occupied("a")) }
   if mended < 3 { records.households[0] = applicant("Lee", 2028) }
-  expect_refusal(records, message)
+  expect_refusal(json.encode(records), message)
 }
 
 test "needs counts a birthday on 29 February from 1 March, in a year with no such day"
@@ -877,7 +797,6 @@ test "needs counts a birthday on 29 February from 1 March, in a year with no suc
     Person { name: "Al", born: samples.date("1980-05-01") },
   ]
   lee = Household { ..paying(needing(applicant("Lee"), [:sensory, :hoist]), 512.5), members }
-  input = json.encode(records_of([], [lee]))
   (on, bedrooms) = each(("2030-02-28", "2: Al, Bo + Di"), ("2030-03-01", "3: Al, Bo, Di"))
   expected = """
     Needs on {on}
@@ -886,7 +805,5 @@ test "needs counts a birthday on 29 February from 1 March, in a year with no suc
     Lee        2020-01-01      512.50  sensory, hoist  {bedrooms}
 
     """
-  with_tool(() => {
-    expect run_command("needs - --on {on}", input: input) == CommandResult { stdout: expected }
-  })
+  expect output_of("needs", records_of([], [lee]), on) == expected
 }
