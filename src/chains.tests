@@ -1,16 +1,47 @@
-import ./records { Adaptation, Home, Household }
+import ./records { Adaptation, Home, Household, Records }
 import ./samples {
-  accepting, adapted, applicant, needing, occupied, offered, paying, putting_residents_first,
-  records_of, resident, today, vacant,
+  accepting, adapted, applicant, needing, occupied, offered, paying, holds_in_turn, records_of,
+  resident, today, vacant,
 }
 
-// Describes each chain as in "A: Lee, B: nobody".
-fn moves(homes: [Home], households: [Household]) -> List<Text> {
-  plan(Register(records_of(homes, households), today())).map(chain => {
+fn planned(homes: [Home], households: [Household], residents_first: Bool = false) -> List<Chain> {
+  plan(Register(Records { ..records_of(homes, households), residents_first }, today()))
+}
+
+fn names(households: [Household], positions: [Size]) -> Text {
+  positions.map(at => households[at].id).join(", ")
+}
+
+// Describes each chain, as in "A: Lee, B: nobody".
+pub fn moves(homes: [Home], households: [Household], residents_first: Bool = false) -> List<Text> {
+  planned(homes, households, residents_first).map(chain => {
     var steps = chain.links.map(link => "{homes[link.home].id}: {households[link.household].id}")
     if chain.unfilled is some(home) { steps.push("{homes[home].id}: nobody") }
     steps.join(", ")
   })
+}
+
+// Lists each link's fallback, a chain at a time.
+pub fn fallbacks(
+  homes: [Home],
+  households: [Household],
+  residents_first: Bool = false,
+) -> List<Text> {
+  planned(homes, households, residents_first).map(chain => {
+    chain.links.map(link => link.fallback.map(at => households[at].id) else "nobody").join(", ")
+  })
+}
+
+// Describes each link that's held, as in "D: Roy, Kim".
+fn holds(homes: [Home], households: [Household]) -> List<Text> {
+  links = planned(homes, households).flat_map(chain => chain.links)
+  links
+    .filter(link => not link.held_for.is_empty())
+    .map(link => { "{homes[link.home].id}: {names(households, link.held_for)}" })
+}
+
+fn statuses(homes: [Home], households: [Household]) -> List<Status> {
+  planned(homes, households).flat_map(chain => chain.links).map(link => link.status)
 }
 
 test "a four-bedroom house helps three families" {
@@ -47,22 +78,6 @@ test "a vacant adapted home isn't given away while its household depends on some
     needing(applicant("Roy", 2026), [:hoist]),
   ]
   expect moves(homes, households) == ["A: Lee, B: Kay", "C: Roy"]
-}
-
-// Lists each link's fallback, a chain at a time.
-fn fallbacks(homes: [Home], households: [Household]) -> List<Text> {
-  plan(Register(records_of(homes, households), today())).map(chain => {
-    names = chain.links.map(link => link.fallback.map(at => households[at].id) else "nobody")
-    names.join(", ")
-  })
-}
-
-// Describes each held home, as in "D: Roy, Kim".
-fn holds(homes: [Home], households: [Household]) -> List<Text> {
-  links = plan(Register(records_of(homes, households), today())).flat_map(chain => chain.links)
-  links.filter(link => not link.held_for.is_empty()).map(link => {
-    "{homes[link.home].id}: {link.held_for.map(at => households[at].id).join(", ")}"
-  })
 }
 
 test "a fallback may come from later in the chain, but never from earlier" {
@@ -218,11 +233,6 @@ test "the home after several accepted offers still waits for its turn" {
   expect moves(homes, households[..2] + households[3..]) == ["A: Lee, C: Kay, D: Zed", "B: Roy"]
 }
 
-fn statuses(homes: [Home], households: [Household]) -> List<Status> {
-  plan(Register(records_of(homes, households), today()))
-    .flat_map(chain => { chain.links.map(link => link.status) })
-}
-
 test "an offer only stands after accepted ones, and to an eligible household" {
   homes = [vacant("A"), occupied("B")]
   lee = resident("Lee", "B", 2019)
@@ -234,28 +244,16 @@ test "an offer only stands after accepted ones, and to an eligible household" {
 }
 
 test "a hold lasts until the offer that it waits for is sure, and that one isn't held" {
-  homes = ["A", "B", "E"].map(id => vacant(id)) + [
-    adapted(occupied("C", cost: 500), [:hoist]),
-    adapted(occupied("F", cost: 500), [:hoist, :wheelchair]),
-    adapted(occupied("G", cost: 500), [:wheelchair]),
-  ]
-  lee = resident("Lee", "C", 2018)
-  others: List<Household> = [
-    accepting(resident("Kay", "F", 2019), "B"),
-    accepting(resident("Ann", "G", 2020), "E"),
-    paying(needing(applicant("Roy", 2021), [:hoist]), 500),
-    paying(needing(applicant("Sam", 2022), [:wheelchair]), 500),
-    paying(applicant("Zed", 2023), 500),
-  ]
-  waiting = [offered(lee, "A")] + others
+  homes = holds_in_turn().homes
+  waiting = holds_in_turn().households
   expect moves(homes, waiting) == ["A: Lee, C: Roy", "B: Kay, F: Sam", "E: Ann, G: Zed"]
   expect holds(homes, waiting) == ["F: Roy", "G: Sam"]
   expect fallbacks(homes, waiting) == ["nobody, nobody", "nobody, Roy", "nobody, Sam"]
 
-  going_ahead = [accepting(lee, "A")] + others
+  going_ahead = holds_in_turn(has_lee_accepted: true).households
   expect moves(homes, going_ahead) == moves(homes, waiting)
   expect holds(homes, going_ahead).is_empty()
-  expect fallbacks(homes, going_ahead).all(names => names == "nobody, nobody")
+  expect fallbacks(homes, going_ahead).all(chain => chain == "nobody, nobody")
 }
 
 test "one offer gives way to a greater need: unanswered before accepted, and then the first" {
@@ -300,22 +298,11 @@ test "an offer doesn't give way to an equal need, or to a greater one that isn't
   expect moves(homes, [rival, kay]) == ["A: Kay"]
 }
 
-// Describes each chain when residents come first, as in "A: Lee or Kay, B: Kay or nobody".
-fn residents_first(homes: [Home], households: [Household]) -> List<Text> {
-  plan(Register(putting_residents_first(homes, households), today())).map(chain => {
-    offers = chain.links.map(link => {
-      fallback = link.fallback.map(at => households[at].id) else "nobody"
-      "{homes[link.home].id}: {households[link.household].id} or {fallback}"
-    })
-
-    offers.join(", ")
-  })
-}
-
 test "on equal dates residents come first, in the order listed" {
+  homes = [vacant("A"), occupied("B"), occupied("C")]
   households = [applicant("Roy"), resident("Kay", "C"), resident("Lee", "B")]
-  expect residents_first([vacant("A"), occupied("B"), occupied("C")], households)
-    == ["A: Kay or Lee, C: Lee or Roy, B: Roy or nobody"]
+  expect moves(homes, households, residents_first: true) == ["A: Kay, C: Lee, B: Roy"]
+  expect fallbacks(homes, households, residents_first: true) == ["Lee, Roy, nobody"]
 }
 
 test "coming first makes no resident eligible" {
@@ -325,18 +312,20 @@ test "coming first makes no resident eligible" {
     paying(resident("Lee", "B", 2019), 500),
     Household { ..paying(resident("Kay", "C", 2020), 600), declined: Set.of(["A"]) },
   ]
-  expect residents_first(homes, households) == ["A: Roy or nobody"]
+  expect moves(homes, households, residents_first: true) == ["A: Roy"]
+  expect fallbacks(homes, households, residents_first: true) == ["nobody"]
 }
 
 test "a resident who comes first isn't taken from another chain as a fallback" {
+  homes = [vacant("A"), vacant("B"), occupied("C")]
   households = [
     applicant("Roy", 2018),
     applicant("Zed", 2019),
     applicant("Ann", 2020),
     resident("Lee", "C", 2025),
   ]
-  expect residents_first([vacant("A"), vacant("B"), occupied("C")], households)
-    == ["A: Lee or Zed, C: Zed or Ann", "B: Roy or Ann"]
+  expect moves(homes, households, residents_first: true) == ["A: Lee, C: Zed", "B: Roy"]
+  expect fallbacks(homes, households, residents_first: true) == ["Zed, Ann", "Ann"]
 }
 
 test "an applicant's greater need comes before a resident, for an offer and its fallback" {
@@ -347,20 +336,23 @@ test "an applicant's greater need comes before a resident, for an offer and its 
     needing(applicant("Roy", 2025), [:hoist]),
     needing(applicant("Sam", 2026), [:hoist]),
   ]
-  expect residents_first(homes, households) == ["A: Roy or Sam"]
+  expect moves(homes, households, residents_first: true) == ["A: Roy"]
+  expect fallbacks(homes, households, residents_first: true) == ["Sam"]
 }
 
 test "a resident comes first for an adapted home if the needs are equal, or there are none" {
   homes = [adapted(vacant("A"), [:hoist]), adapted(occupied("B"), [:hoist])]
-  households: List<Household> = [applicant("Roy", 2001), resident("Lee", "B", 2026)]
-  in_need = households.map(household => needing(household, [:hoist]))
-  expect residents_first(homes, each(households, in_need)) == ["A: Lee or Roy, B: Roy or nobody"]
+  no_needs: List<Household> = [applicant("Roy", 2001), resident("Lee", "B", 2026)]
+  households = each(no_needs, no_needs.map(household => needing(household, [:hoist])))
+  expect moves(homes, households, residents_first: true) == ["A: Lee, B: Roy"]
+  expect fallbacks(homes, households, residents_first: true) == ["Roy, nobody"]
 }
 
 test "a resident's recorded offer gives way to an applicant's greater need" {
   homes = [adapted(vacant("A"), [:hoist]), occupied("B")]
   households = [accepting(resident("Lee", "B"), "A"), needing(applicant("Roy"), [:hoist])]
-  expect residents_first(homes, households) == ["A: Roy or Lee"]
+  expect moves(homes, households, residents_first: true) == ["A: Roy"]
+  expect fallbacks(homes, households, residents_first: true) == ["Lee"]
 }
 
 test "a hold lists the greater need first, and then residents before applicants" {
@@ -374,8 +366,8 @@ test "a hold lists the greater need first, and then residents before applicants"
     needing(resident("Kim", "J", 2022), [:hoist]),
     applicant("Zed", 2000),
   ]
-  link = plan(Register(putting_residents_first(homes, households), today()))[3].links[1]
-  expect link.held_for.map(at => households[at].id) == ["Kim", "Roy", "Sam"]
+  link = planned(homes, households, residents_first: true)[3].links[1]
+  expect names(households, link.held_for) == "Kim, Roy, Sam"
 }
 
 test "a free home is held for equal dates in the order listed, and a home that isn't free is not" {
@@ -414,8 +406,7 @@ test "an ordinary home that's left empty is held in order of priority, but only 
     paying(applicant("Roy", 2020), 500),
     paying(applicant("Kim", 2019), 500),
   ]
-  chain = plan(Register(records_of(homes, households), today()))[2]
+  chain = planned(homes, households)[2]
   expect chain.unfilled == 5
-  expect chain.unfilled_held_for.map(at => households[at].id).join(", ")
-    == if is_free { "Kim, Roy" } else { "" }
+  expect names(households, chain.unfilled_held_for) == if is_free { "Kim, Roy" } else { "" }
 }

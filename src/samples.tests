@@ -59,3 +59,22 @@ pub fn records_of(homes: [Home], households: [Household]) -> Records {
 pub fn putting_residents_first(homes: [Home], households: [Household]) -> Records {
   Records { ..records_of(homes, households), residents_first: true }
 }
+
+// Until Lee accepts A, Roy isn't sure of C. So F is held for Roy, and in turn G is held for Sam.
+pub fn holds_in_turn(has_lee_accepted: Bool = false) -> Records {
+  homes = ["A", "B", "E"].map(id => vacant(id)) + [
+    adapted(occupied("C", cost: 500), [:hoist]),
+    adapted(occupied("F", cost: 500), [:hoist, :wheelchair]),
+    adapted(occupied("G", cost: 500), [:wheelchair]),
+  ]
+  lee = resident("Lee", "C", 2018)
+  households = [
+    if has_lee_accepted { accepting(lee, "A") } else { offered(lee, "A") },
+    accepting(resident("Kay", "F", 2019), "B"),
+    accepting(resident("Ann", "G", 2020), "E"),
+    paying(needing(applicant("Roy", 2021), [:hoist]), 500),
+    paying(needing(applicant("Sam", 2022), [:wheelchair]), 500),
+    paying(applicant("Zed", 2023), 500),
+  ]
+  records_of(homes, households)
+}

@@ -3,7 +3,8 @@ import vacancy_chains { Home, Household, Records }
 import server/scenarios
 import ./main { output_of, steps }
 import ../samples {
-  accepting, adapted, applicant, needing, occupied, offered, paying, records_of, resident, vacant,
+  accepting, adapted, applicant, holds_in_turn, needing, occupied, offered, paying, records_of,
+  resident, vacant,
 }
 
 test "plan holds a hoist for a family whose own offer depends on another chain" with scenarios {
@@ -39,25 +40,12 @@ test "plan holds a hoist for a family whose own offer depends on another chain" 
 }
 
 test "next holds homes until the offers that they wait for are sure" with scenarios {
-  homes = ["A", "B", "E"].map(id => vacant(id)) + [
-    adapted(occupied("C", cost: 500), [:hoist]),
-    adapted(occupied("F", cost: 500), [:hoist, :wheelchair]),
-    adapted(occupied("G", cost: 500), [:wheelchair]),
-  ]
-  lee = resident("Lee", "C", 2018)
-  others: List<Household> = [
-    accepting(resident("Kay", "F", 2019), "B"),
-    accepting(resident("Ann", "G", 2020), "E"),
-    paying(needing(applicant("Roy", 2021), [:hoist]), 500),
-    paying(needing(applicant("Sam", 2022), [:wheelchair]), 500),
-    paying(applicant("Zed", 2023), 500),
-  ]
-  expect output_of("next", records_of(homes, [offered(lee, "A")] + others)) == steps([
+  expect output_of("next", holds_in_turn()) == steps([
     "Chain 1: wait for Lee to answer on A",
     "Chain 2: hold F for Roy",
     "Chain 3: hold G for Sam",
   ])
-  expect output_of("next", records_of(homes, [accepting(lee, "A")] + others))
+  expect output_of("next", holds_in_turn(has_lee_accepted: true))
     == steps(["Chain 1: offer C to Roy", "Chain 2: offer F to Sam", "Chain 3: offer G to Zed"])
 }
 
