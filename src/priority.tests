@@ -1,5 +1,8 @@
+import ./chains { fallbacks, moves }
 import ./records { Adaptation, Household, Records }
-import ./samples { applicant, needing, records_of, today, vacant, adapted }
+import ./samples {
+  adapted, applicant, needing, occupied, paying, records_of, resident, today, vacant,
+}
 
 // Returns the household that's first in line for the home, or "nobody".
 fn chosen(home: Home, households: [Household], max_spare_bedrooms: Int? = none) -> Text {
@@ -48,4 +51,42 @@ test "an adapted home goes to the greatest need, however long others have waited
 test "a declined home isn't offered again" {
   lee = Household { ..applicant("Lee", 2001), declined: Set.of(["A"]) }
   expect chosen(vacant("A"), [lee, applicant("Kay")]) == "Kay"
+}
+
+test "on equal dates residents come first, in the order listed" {
+  homes = [vacant("A"), occupied("B"), occupied("C")]
+  households = [applicant("Roy"), resident("Kay", "C"), resident("Lee", "B")]
+  expect moves(homes, households, residents_first: true) == ["A: Kay, C: Lee, B: Roy"]
+  expect fallbacks(homes, households, residents_first: true) == ["Lee, Roy, nobody"]
+}
+
+test "coming first makes no resident eligible" {
+  homes = [vacant("A", cost: 600), occupied("B", cost: 500), occupied("C", cost: 500)]
+  households = [
+    paying(applicant("Roy", 2023), 600),
+    paying(resident("Lee", "B", 2019), 500),
+    Household { ..paying(resident("Kay", "C", 2020), 600), declined: Set.of(["A"]) },
+  ]
+  expect moves(homes, households, residents_first: true) == ["A: Roy"]
+  expect fallbacks(homes, households, residents_first: true) == ["nobody"]
+}
+
+test "an applicant's greater need comes before a resident, for an offer and its fallback" {
+  homes = [adapted(vacant("A"), [:hoist, :step_free]), occupied("B")]
+  lee = resident("Lee", "B", 2001)
+  households = [
+    each(lee, needing(lee, [:step_free])),
+    needing(applicant("Roy", 2025), [:hoist]),
+    needing(applicant("Sam", 2026), [:hoist]),
+  ]
+  expect moves(homes, households, residents_first: true) == ["A: Roy"]
+  expect fallbacks(homes, households, residents_first: true) == ["Sam"]
+}
+
+test "a resident comes first for an adapted home if the needs are equal, or there are none" {
+  homes = [adapted(vacant("A"), [:hoist]), adapted(occupied("B"), [:hoist])]
+  no_needs: List<Household> = [applicant("Roy", 2001), resident("Lee", "B", 2026)]
+  households = each(no_needs, no_needs.map(household => needing(household, [:hoist])))
+  expect moves(homes, households, residents_first: true) == ["A: Lee, B: Roy"]
+  expect fallbacks(homes, households, residents_first: true) == ["Roy, nobody"]
 }
