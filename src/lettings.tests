@@ -1,123 +1,81 @@
-// Plans generated trusts that are partway through their lettings.
+// What has to hold when staff act on a plan, tried on generated trusts.
 import ./chains { Withdrawal, plan, withdrawals }
-import ./model { AdaptedTrust, Trust, carry_out, greater_needs, model_offers, planned_offers }
+import ./model { Offer, greater_needs, planned_offers }
 import ./promises
-import ./records { Adaptation, Home, Household, RecordedOffer, Records }
+import ./records { Records }
 import ./register { Register }
-import ./samples { applicant, needing, occupied, records_of, today }
+import ./samples { today }
 import ./steps { next_step }
+import ./trusts { AdaptedTrust, Choice, ContestedTrust, History, Trust, record }
 
-type Choice = Int where 0 <= it <= 10
-
-// A change that staff make to the records. Each choice counts round the things that there are.
-type Event =
-  | advance(chain: Choice, count: Choice)  // A few offers and answers are recorded in turn.
-  | refuse(household: Choice)
-  | stray_offer(household: Choice, home: Choice, accepted: Bool)
-
-pub data History {
-  events: [Event; 6],
-  // These households only join the list after the events, so the offers may have passed them over.
-  latecomers: [Choice?; 3],
-}
-
-// Records the offer at a chain's first link that isn't accepted, or else a yes to it.
-fn advance(edit records: Records, chain: Int) {
-  chains = plan(Register(records, today()))
-  link = chains[chain % chains.size].links.first_where(link => link.status != :accepted) else return
-  record(edit records, link.household, link.home, link.status == :unanswered)
-}
-
-fn record(edit records: Records, household: Int, home: Int, accepted: Bool) {
-  id = records.homes[home].id
-  for edit other in records.households {
-    if other.offer?.home == id { other.offer = none }
+// Carries out the moves in order, and expects each to be into an empty home.
+fn carry_out(records: Records, moves: [Offer]) {
+  var addresses = Map.of(records.households, household => (household.id, household.lives_in))
+  for move in moves {
+    expect not addresses.any((_, address) => address == move.home)
+    addresses[move.household] = move.home
   }
 
-  records.households[household].offer = RecordedOffer { home: id, accepted }
+  expect Set.of(moves.map(move => move.household)).size == moves.size
 }
 
-pub fn History.apply(self, start: Records) -> Records {
-  var records = copy start
-  latecomers = List
-    .filled_by(start.households.size, at => at)
-    .filter(at => @latecomers.any(late => late == at))
-  for at in reverse latecomers { _ = records.households.remove(at) }
+test "the moves can be carried out, and still can if any one goes to its fallback" (trust: Trust) {
+  records = trust.records()
+  offers = planned_offers(records)
+  carry_out(records, offers)
+  for at, refused in offers {
+    household = refused.fallback else continue
+    earlier = offers[..at].filter(offer => offer.chain == refused.chain)
 
-  size = records.households.size
-  for event in @events {
-    match event {
-      :advance(chain, count) => for _ in 0..=count % 6 { advance(edit records, chain) }
-      :refuse(choice) => {
-        edit household = records.households[choice % size]
-        if household.offer.take() is some(offer) { household.declined.add(offer.home) }
-      }
-      :stray_offer(household, home, accepted) =>
-        record(edit records, household % size, home % records.homes.size, accepted)
-    }
+    // A fallback from another chain gives up its offer there, and all the other moves go ahead.
+    may_switch =
+      records.households.any(other => other.id == household and not other.access_needs.is_empty())
+    other_chains = offers.filter(
+      offer => offer.chain != refused.chain and not (may_switch and offer.household == household)
+    )
+    carry_out(records, earlier + [Offer { ..refused, household }] + other_chains)
   }
-
-  for at in latecomers { records.households.insert(at, start.households[at]) }
-  records
 }
 
-test "the plan matches the model once offers are recorded" (trust: Trust, history: History) {
+test "the accepted moves can be carried out alone, and so can the whole plan" (
+  trust: Trust,
+  history: History,
+) {
   records = history.apply(trust.records())
-  expect planned_offers(records) == model_offers(records)
+  offers = planned_offers(records)
+  carry_out(records, offers)
+  carry_out(records, offers.filter(offer => offer.status == :accepted))
 }
 
-test "so it does where most homes are adapted" (trust: AdaptedTrust, history: History) {
-  records = history.apply(trust.records())
-  expect planned_offers(records) == model_offers(records)
+test "staff who keep to the holds can make every offer in the end" (trust: AdaptedTrust) {
+  var unmade = planned_offers(trust.records())
+  while not unmade.is_empty() {
+    // An offer waits for those before it in its chain, and for each household that it's held for.
+    ready = List.filled_by(unmade.size, at => at).first_where(at => {
+      unmade[..at].all(earlier => earlier.chain != unmade[at].chain)
+        and unmade.all(other => not unmade[at].held_for.has(other.household))
+    })
+
+    _ = unmade.remove(ready else panic("the holds wait on each other"))
+  }
 }
 
-type Need = Int where 0 <= it <= 2
-type Progress = Int where 0 <= it <= 6
-
-data LinkSketch { adaptations: [Bool; 3], wait: Need }
-
-// A trust whose chains were offered to households with no access need, before several with one
-// joined the list. So many offers are contested at once.
-pub data ContestedTrust {
-  // Each has three homes, and counts the offers and answers that are recorded for them.
-  chains: [([LinkSketch; 3], Progress); 3],
-  latecomers: [(Need, Need)?; 5],
-  is_listed_backward: Bool,
-}
-
-const contested_needs: List<Adaptation> = [:hoist, :wheelchair, :sensory]
-
-pub fn ContestedTrust.records(self) -> Records {
-  var homes = List<Home>(), households = List<Household>()
-  for (links, progress) in @chains {
-    for at, link in links {
-      id = "home {homes.size}"
-      adaptations =
-        Set.of([0, 1, 2].filter(need => link.adaptations[need]).map(need => contested_needs[need]))
-      homes.push(Home { ..occupied(id), adaptations, vacant: at == 0 })
-
-      var household = applicant("household {households.size}", 2020 - link.wait)
-      if at < 2 { household.lives_in = "home {homes.size}" }
-      if progress > 2 * at {
-        household.offer = RecordedOffer { home: id, accepted: progress > 2 * at + 1 }
-      }
-
-      households.push(household)
+test "with one vacancy, planning again after a refusal gives the home to its fallback" (
+  trust: Trust,
+) {
+  records = Trust { ..trust, vacancy_count: 0 }.records()
+  offers = planned_offers(records)
+  for at, refused in offers {
+    var updated = copy records
+    for edit household in updated.households {
+      if household.id == refused.household { household.declined.add(refused.home) }
     }
+
+    replanned = planned_offers(updated)
+    expect replanned[..at].map(offer => offer.household)
+      == offers[..at].map(offer => offer.household)
+    expect replanned.get(at)?.household == refused.fallback
   }
-
-  for (need, wait) in @latecomers.filter_map(latecomer => latecomer) {
-    households.push(needing(applicant("household {households.size}", 2020 - wait), [
-      contested_needs[need],
-    ]))
-  }
-
-  if @is_listed_backward { households.reverse() }
-  records_of(homes, households)
-}
-
-test "and where many offers are contested" (trust: ContestedTrust) {
-  expect planned_offers(trust.records()) == model_offers(trust.records())
 }
 
 fn withdrawn(records: Records) -> List<Withdrawal> {
@@ -212,16 +170,6 @@ test "staff who do as next says reach the end of every chain, whatever is held" 
 
   expect planned_offers(records).all(offer => offer.status == :accepted)
   expect plan(Register(records, today())).all(chain => next_step(chain) is not :hold(_))
-}
-
-test "the accepted moves can be carried out alone, and so can the whole plan" (
-  trust: Trust,
-  history: History,
-) {
-  records = history.apply(trust.records())
-  offers = planned_offers(records)
-  carry_out(records, offers)
-  carry_out(records, offers.filter(offer => offer.status == :accepted))
 }
 
 test "next never gives an adapted home away from a greater need that depends on anyone's answer" (

@@ -1,132 +1,10 @@
 // Compares the planner with a slow, plain reading of the rules, on small generated trusts.
 import ./chains { Status, plan }
-import ./records { Adaptation, Home, Household, Money, Records }
+import ./records { Adaptation, Household, Records }
 import ./register { Register }
-import ./samples { adapted, applicant, date, needing, occupied, records_of, today, vacant }
-import ./sharing_model { PersonSketch, RulesSketch, family, fewest_rooms }
-
-// Each has few values, so that households often compete and tie.
-type Few = Int where 0 <= it <= 2
-type FamilySize = Int where 1 <= it <= 5
-type Access = standard | also_standard | step_free | sensory | both
-
-data HomeSketch { size: Few, cost: Few, access: Access }
-
-data HouseholdSketch {
-  people: [PersonSketch; 5],
-  size: FamilySize,
-  limit: Few,
-  access: Access,
-  wait: Few,
-  declined: Few?,
-}
-
-pub data Trust {
-  vacancies: [HomeSketch; 3],
-  vacancy_count: Few,
-  residents: [(HomeSketch, HouseholdSketch); 8],
-  applicants: [HouseholdSketch; 3],
-  sharing: RulesSketch,
-  residents_first: Bool,
-  max_spare_bedrooms: Few?,
-  is_listed_backward: Bool,
-}
-
-table adaptations(access: Access) -> List<Adaptation> {
-  :standard or :also_standard => []
-  :step_free                  => [:step_free]
-  :sensory                    => [:sensory]
-  :both                       => [:step_free, :sensory]
-}
-
-fn HomeSketch.home(self, number: Int) -> Home {
-  home = occupied("home {number}", @size + 1, Money.units(@cost * 100))
-  adapted(home, adaptations(@access))
-}
-
-fn HouseholdSketch.household(self, number: Int) -> Household {
-  household = applicant("household {number}", 2020 - @wait)
-
-  // A younger partner would be refused, so one turns 16 today.
-  var members = family(@people[..@size])
-  for edit person in members {
-    if person.partner is not none { person.born = min(person.born, date("2011-01-06")) }
-  }
-
-  first_born = members.map(person => person.born).min() else panic("it has a member")
-  Household {
-    ..needing(household, adaptations(@access)),
-    members,
-    waiting_since: max(household.waiting_since, first_born),  // An earlier date would be refused.
-    max_monthly_cost: Money.units((@limit + 1) * 100 - 1),
-    declined: if @declined is some(home) { Set.of(["home {home}"]) } else { Set() },
-  }
-}
-
-pub fn Trust.records(self) -> Records {
-  var homes = List<Home>(), households = List<Household>()
-  for sketch in @vacancies[..@vacancy_count + 1] {
-    homes.push(Home { ..sketch.home(homes.size), vacant: true })
-  }
-
-  for (home_sketch, sketch) in @residents {
-    home = home_sketch.home(homes.size)
-    households.push(Household { ..sketch.household(households.size), lives_in: home.id })
-    homes.push(home)
-  }
-
-  for sketch in @applicants { households.push(sketch.household(households.size)) }
-  if @is_listed_backward {
-    homes.reverse()
-    households.reverse()
-  }
-
-  // Ages that are the wrong way round would be refused.
-  var sharing = @sharing.rules()
-  if sharing.any_sex_under > sharing.same_sex_under {
-    swap(edit sharing.any_sex_under, edit sharing.same_sex_under)
-  }
-
-  Records {
-    sharing,
-    residents_first: @residents_first,
-    max_spare_bedrooms: @max_spare_bedrooms,
-    homes,
-    households,
-  }
-}
-
-// A trust in which access alone decides who's eligible. Its occupied homes have more adaptations
-// than its vacant ones, so households in need often depend on moves, in several chains.
-pub data AdaptedTrust {
-  vacancies: [[Adaptation?; 2]; 3],
-  // Each has the one adaptation that its home lacks, if any, and then its household.
-  residents: [(Adaptation?, NeedsSketch); 6],
-  applicants: [NeedsSketch; 4],
-  residents_first: Bool,
-}
-
-data NeedsSketch { needs: [Adaptation; 2], count: Few, wait: Few }
-
-fn NeedsSketch.household(self, number: Int) -> Household {
-  needing(applicant("household {number}", 2020 - @wait), @needs[..@count])
-}
-
-pub fn AdaptedTrust.records(self) -> Records {
-  var homes = List<Home>(), households = List<Household>()
-  for sketch in @vacancies {
-    homes.push(adapted(vacant("home {homes.size}"), sketch.filter_map(adaptation => adaptation)))
-  }
-
-  for (lacking, sketch) in @residents {
-    home = adapted(occupied("home {homes.size}"), Adaptation.all.filter(other => other != lacking))
-    households.push(Household { ..sketch.household(households.size), lives_in: home.id })
-    homes.push(home)
-  }
-
-  for sketch in @applicants { households.push(sketch.household(households.size)) }
-  Records { ..records_of(homes, households), residents_first: @residents_first }
-}
+import ./samples { adapted, applicant, needing, records_of, today, vacant }
+import ./sharing_model { fewest_rooms }
+import ./trusts { AdaptedTrust, ContestedTrust, History, Trust }
 
 pub data Offer {
   chain: Int,
@@ -375,6 +253,23 @@ test "the plan matches the model where most homes are adapted" (trust: AdaptedTr
   expect planned_offers(trust.records()) == model_offers(trust.records())
 }
 
+test "the plan matches the model once offers are recorded" (trust: Trust, history: History) {
+  records = history.apply(trust.records())
+  expect planned_offers(records) == model_offers(records)
+}
+
+test "the plan matches the model once offers are recorded, where most homes are adapted" (
+  trust: AdaptedTrust,
+  history: History,
+) {
+  records = history.apply(trust.records())
+  expect planned_offers(records) == model_offers(records)
+}
+
+test "the plan matches the model where many offers are contested" (trust: ContestedTrust) {
+  expect planned_offers(trust.records()) == model_offers(trust.records())
+}
+
 test "any two sets of needs are ranked as in the model" {
   pair = [("Lee", each(0..32)), ("Kay", each(0..32))]
   households = pair.map(((id, bits)) => {
@@ -383,64 +278,4 @@ test "any two sets of needs are ranked as in the model" {
 
   records = records_of([adapted(vacant("A"), Adaptation.all)], households)
   expect planned_offers(records) == model_offers(records)
-}
-
-// Carries out the moves in order, and expects each to be into an empty home.
-pub fn carry_out(records: Records, moves: [Offer]) {
-  var addresses = Map.of(records.households, household => (household.id, household.lives_in))
-  for move in moves {
-    expect not addresses.any((_, address) => address == move.home)
-    addresses[move.household] = move.home
-  }
-
-  expect Set.of(moves.map(move => move.household)).size == moves.size
-}
-
-test "the moves can be carried out, and still can if any one goes to its fallback" (trust: Trust) {
-  records = trust.records()
-  offers = planned_offers(records)
-  carry_out(records, offers)
-  for at, refused in offers {
-    household = refused.fallback else continue
-    earlier = offers[..at].filter(offer => offer.chain == refused.chain)
-
-    // A fallback from another chain gives up its offer there, and all the other moves go ahead.
-    may_switch =
-      records.households.any(other => other.id == household and not other.access_needs.is_empty())
-    other_chains = offers.filter(
-      offer => offer.chain != refused.chain and not (may_switch and offer.household == household)
-    )
-    carry_out(records, earlier + [Offer { ..refused, household }] + other_chains)
-  }
-}
-
-test "staff who keep to the holds can make every offer in the end" (trust: AdaptedTrust) {
-  var unmade = planned_offers(trust.records())
-  while not unmade.is_empty() {
-    // An offer waits for those before it in its chain, and for each household that it's held for.
-    ready = List.filled_by(unmade.size, at => at).first_where(at => {
-      unmade[..at].all(earlier => earlier.chain != unmade[at].chain)
-        and unmade.all(other => not unmade[at].held_for.has(other.household))
-    })
-
-    _ = unmade.remove(ready else panic("the holds wait on each other"))
-  }
-}
-
-test "with one vacancy, planning again after a refusal gives the home to its fallback" (
-  trust: Trust,
-) {
-  records = Trust { ..trust, vacancy_count: 0 }.records()
-  offers = planned_offers(records)
-  for at, refused in offers {
-    var updated = copy records
-    for edit household in updated.households {
-      if household.id == refused.household { household.declined.add(refused.home) }
-    }
-
-    replanned = planned_offers(updated)
-    expect replanned[..at].map(offer => offer.household)
-      == offers[..at].map(offer => offer.household)
-    expect replanned.get(at)?.household == refused.fallback
-  }
 }

@@ -2,8 +2,8 @@
 import vacancy_chains { Records }
 import server/scenarios
 import ./main { output_of }
-import ../lettings { History }
-import ../model { AdaptedTrust, Offer, Trust, empty_home_held_for, model_offers, model_withdrawals }
+import ../model { Offer, empty_home_held_for, model_offers, model_withdrawals }
+import ../trusts { AdaptedTrust, History, Trust }
 
 fn expected_withdrawals(records: Records) -> List<Text> {
   lines = model_withdrawals(records).map(withdrawal => "Withdraw {withdrawal}")
