@@ -1,31 +1,14 @@
 #!/usr/bin/env python3
 """Runs `next` on very large trusts with recorded offers. Arguments set the two numbers of homes."""
-import json
-import os
-import subprocess
 import sys
+
+from large_trusts import accepting, home, household, run
 
 links, hoists = map(int, sys.argv[1:]) if len(sys.argv) > 1 else (5000, 500)
 
 
-def home(name, **fields):
-    return {"id": name, "bedrooms": 1, "monthly_cost": 900, **fields}
-
-
-def household(name, **fields):
-    members = [{"name": "Kim", "born": "1980-05-01"}]
-    return {"id": name, "members": members, "waiting_since": "2020-01-01", "max_monthly_cost": 900, **fields}
-
-
-def accepting(name, offered, **fields):
-    return household(name, offer={"home": offered, "accepted": True}, **fields)
-
-
 def next_steps(homes, households):
-    records = {"sharing": {"any_sex_under": 10, "same_sex_under": 16}, "homes": homes, "households": households}
-    command = [os.environ["PROGRAM"], "next", "-", "--on", "2027-01-06"]
-    output = subprocess.run(command, input=json.dumps(records), stdout=subprocess.PIPE, text=True, check=True)
-    return [line for line in output.stdout.splitlines()[1:] if line]
+    return [line for line in run("next", homes, households)[1:] if line]
 
 
 # One chain is accepted from end to end, and then its first household pulls out.
