@@ -5,6 +5,7 @@ pub module
 
 import ./src/bedrooms
 import ./src/chains
+import ./src/mistakes
 import ./src/records
 import ./src/register
 import ./src/steps
@@ -31,7 +32,7 @@ pub type Members = records.Members
 pub type Register = register.Register
 pub type Entry = register.Entry
 pub type Bedroom = bedrooms.Bedroom
-pub type Problem = register.Problem
+pub type Problem = mistakes.Problem
 
 // The moves.
 pub type Chain = chains.Chain

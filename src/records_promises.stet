@@ -1,4 +1,4 @@
-// What it means for the staff's records to have no mistake, for the claims of register.stet.
+// What it means for the staff's records to have no mistake, for the claims of mistakes.stet.
 import time { Date }
 import ./bedrooms { Name, Person }
 import ./records { Home, Household, Records }
@@ -7,13 +7,17 @@ import ./sharing_promises { are_partners, is_under }
 pub spec fn are_consistent(records: Records, date: Date) -> Bool {
   records.sharing.any_sex_under <= records.sharing.same_sex_under
     and have_distinct_ids(records.homes)
-    and every i, household in records.households {
-      is_well_formed(household, records.homes, date)
-        and (if household.lives_in is some(id) {
-          any home in records.homes { home.id == id and not home.vacant }
-        })
-        and every j in 0..i { are_separate(household, records.households[j]) }
-    }
+    and every i in 0..records.households.size { is_consistent_at(records, i, date) }
+}
+
+// The household at this position has no mistake of its own, and no clash with an earlier one.
+pub spec fn is_consistent_at(records: Records, position: Int, date: Date) -> Bool {
+  household = records.households.get(position) else return false
+  is_well_formed(household, records.homes, date)
+    and (if household.lives_in is some(id) {
+      any home in records.homes { home.id == id and not home.vacant }
+    })
+    and every j in 0..position { are_separate(household, records.households[j]) }
 }
 
 // The ids have the same words, if A to Z count as a to z.
