@@ -167,4 +167,5 @@ test message {
   :underage_partner("Lee", "Jo")    => "in household Lee, Jo has a partner but is under 16"
   :waiting_before_birth("Lee")      => "household Lee starts waiting before its oldest member was born"
   :offered_twice("A")               => "home A is offered to two households"
+  :sharing_ages_swapped(16, 10)     => "any_sex_under is 16, but can't be above same_sex_under, which is 10"
 }
