@@ -29,17 +29,6 @@ pub data SharingRules { any_sex_under: Years, same_sex_under: Years, age_gap_und
 
 pub type Bedroom = single(Person) | shared(Person, Person)
 
-spec fn Bedroom.beds(self) -> Int {
-  if self is :single(_) { 1 } else { 2 }
-}
-
-spec fn Bedroom.sleeps(self, person: Person) -> Bool {
-  match self {
-    :single(only) => person == only
-    :shared(a, b) => person == a or person == b
-  }
-}
-
 fn is_printable(text: Str) -> Bool { not text.chars.any(char => char.is_unsafe_to_print()) }
 
 // Someone born on 29 February is a year older on 1 March, in a year that has no such day.
@@ -85,14 +74,8 @@ internal fn SharingRules.can_share(self, a: Person, b: Person, on: Date) -> Bool
 // depends on the rules in `can_share`, so a new kind of rule may need a real search. If it does,
 // the proof of `roommates_can_swap` will fail.
 internal fn SharingRules.arrange(self, people: [Person], on: Date) -> List<Bedroom> {
-  // Everyone has a bed, there are no other beds, and nobody shares against the rules.
-  claim every person in people { result.any(bedroom => bedroom.sleeps(person)) }
-  claim result.sum(bedroom => bedroom.beds()) == people.size
-  claim every bedroom in result {
-    if bedroom is :shared(a, b) { may_share(self, a, b, on) }
-  }
-
-  // No other arrangement has fewer rooms, so a household isn't refused a home that it would fit.
+  // Everyone has one bed, there are no other beds, and nobody shares against the rules. No other
+  // such arrangement has fewer rooms, so a household isn't refused a home that it would fit.
   claim is_best_arrangement(self, result, people, on)
 
   var bedrooms = List<Bedroom>(), without_bed = people.sorted_by(person => person.born)
