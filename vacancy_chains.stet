@@ -6,6 +6,7 @@ pub module
 import ./src/bedrooms
 import ./src/chains
 import ./src/mistakes
+import ./src/names
 import ./src/records
 import ./src/register
 import ./src/steps
@@ -21,7 +22,7 @@ pub type Sex = bedrooms.Sex
 pub type SharingRules = bedrooms.SharingRules
 
 // Values that have limits. Make one from unchecked input with `of`, as in `Name.of(text)`.
-pub type Name = bedrooms.Name
+pub type Name = names.Name
 pub type Years = bedrooms.Years
 pub type Money = records.Money
 pub type BedroomCount = records.BedroomCount

@@ -2,6 +2,7 @@
 part proofs/bedrooms
 
 import time { Date }
+import ./names { Name }
 import ./sharing_promises {
   are_both_under, are_partners, beds_for, beds_in, digits, is_arrangement, is_best_arrangement,
   is_under, may_share,
@@ -11,8 +12,6 @@ import ./sharing_promises {
 const child_under = 16
 const adult_from = 21
 
-type FilledText = Text where not it.is_blank(), "must be one line of text that isn't blank"
-pub type Name = FilledText where is_printable(it), "has an invisible or control character"
 pub type Years = Int where it >= 0
 pub type Sex = female | male
 
@@ -28,8 +27,6 @@ pub data Person {
 pub data SharingRules { any_sex_under: Years, same_sex_under: Years, age_gap_under: Years? = none }
 
 pub type Bedroom = single(Person) | shared(Person, Person)
-
-fn is_printable(text: Str) -> Bool { not text.chars.any(char => char.is_unsafe_to_print()) }
 
 // Someone born on 29 February is a year older on 1 March, in a year that has no such day.
 internal fn age(born: Date, on: Date) -> Int {

@@ -1,6 +1,7 @@
 // Finds the first mistake in the staff's records.
 import time { Date }
-import ./bedrooms { Name, SharingRules, Years, age }
+import ./bedrooms { SharingRules, Years, age }
+import ./names { IdKey, Name, key_of }
 import ./records { Home, Household, Records }
 import ./records_promises {
   are_a_family, are_consistent, has_possible_wait, have_distinct_ids, is_consistent_at,
@@ -73,15 +74,6 @@ internal fn check_records(records: Records, date: Date) -> HomePositions fails P
   home_positions = index_by_id(records.homes)
   check_households(records, home_positions, date)
   home_positions
-}
-
-// What two ids have in common if one is the other typed again: their words, in lower case.
-type IdKey = List<Text>
-
-fn key_of(id: Name) -> IdKey {
-  claim result == id.lower_ascii().word_list()
-
-  id.lower_ascii().words().map(word => copy word)
 }
 
 fn index_by_id(homes: [Home]) -> HomePositions {

@@ -1,7 +1,8 @@
-// What staff supply. Each value is checked by its type, and register.stet checks that they agree.
+// What staff supply. Each value is checked by its type, and mistakes.stet checks that they agree.
 import json { Json }
 import time { Date }
-import ./bedrooms { Name, Person, SharingRules }
+import ./bedrooms { Person, SharingRules }
+import ./names { Name }
 
 pub type Money = Decimal(2) where it >= 0
 pub type BedroomCount = Int where it >= 1

@@ -1,6 +1,7 @@
 // What it means for the staff's records to have no mistake, for the claims of mistakes.stet.
 import time { Date }
-import ./bedrooms { Name, Person }
+import ./bedrooms { Person }
+import ./names { Name }
 import ./records { Home, Household, Records }
 import ./sharing_promises { are_partners, is_under }
 

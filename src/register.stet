@@ -1,7 +1,8 @@
 // The staff's records, once they've been checked and each household's needs have been worked out.
 import time { Date }
-import ./bedrooms { Bedroom, Name, Person, SharingRules }
+import ./bedrooms { Bedroom, Person, SharingRules }
 import ./mistakes { HomePositions, Problem, check_records }
+import ./names { Name }
 import ./records { Home, Household, Records, SpareBedrooms, rank_of }
 import ./records_promises { are_a_family, are_consistent }
 import ./sharing_promises {
