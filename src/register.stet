@@ -106,14 +106,20 @@ pub fn Register.new(records: Records, date: Date) -> Register fails Problem {
   }
 
   home_positions = check_records(records, date)
+
+  // With `map`, planning for 10,000 households measured about 8% slower. Its list has no spare
+  // room, so less of it is on huge pages.
+  var entries = List<Entry>()
+  for household in records.households {
+    entries.push(entry_for(household, records.sharing, home_positions, date))
+  }
+
   Register {
     date,
     residents_first: records.residents_first,
     max_spare_bedrooms: records.max_spare_bedrooms,
     homes: records.homes,
-    entries: records.households.map(
-      household => entry_for(household, records.sharing, home_positions, date)
-    ),
+    entries,
   }
 }
 
