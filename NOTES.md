@@ -34,9 +34,8 @@ The words are README.md's.
 12. Records are refused for the mistakes that README.md lists, and for no others.
 
 ## Other rules
-- One mistake in the records refuses them all, and only the first is named. A mistake that's found
-  as the file is read comes first, then the sharing ages, then the homes, and then each household in
-  the order listed.
+- Of several mistakes, one that's found as the file is read is named first. Then come the sharing
+  ages, the homes, and each household in the order listed.
 - Of two ids that are alike, the refusal names the later one, as it was typed.
 - Members' names are compared exactly, so `Di` and `di` are two people.
 - A member whose sex isn't given shares only under `any_sex_under`, or with a partner.
@@ -51,10 +50,8 @@ The words are README.md's.
 - An offer is put back together with the later offers that fell only because it did, or not at all.
   So it stays withdrawn if one of those would pass over a greater need. A later offer that was
   itself withdrawn for greater need doesn't return with it, and is looked at afterward.
-- Putting an offer back can leave a household with an access need unhoused. The greater need that
-  it gave way to may then take the only home that a lesser one could have had.
 - A listed resident is taken to want any home that it's eligible for, even one like its own.
 - Nobody passes up a home so that more are housed. Each home goes by priority alone, and swaps with
   no vacancy aren't looked for.
-- Spare bedrooms have no limit unless `max_spare_bedrooms` gives one. Without it, one person who has
-  waited longest gets a four-bedroom house ahead of a family that needs it.
+- Ids are printed without quotes, so those with commas run together in a hold's list.
+- If `--on` is given twice, the last one counts.

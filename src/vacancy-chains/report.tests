@@ -18,6 +18,18 @@ test "plan prints the example's chain" with scenarios {
   expect run_tool("plan trust.json --on 2027-01-06") == CommandResult { stdout: expected }
 }
 
+const letting: Str = embed "../../examples/letting.json"
+const readme: Str = embed "../../README.md"
+
+test "the samples in README.md are what the command prints" with scenarios {
+  (command, file, source) = each(("plan", "trust.json", example), ("next", "letting.json", letting))
+  printed = output_of(command, Records.from_json(source))
+  indented = printed.lines().map(line => if line.is_empty() { "" } else { "    {line}" }).join("\n")
+  expect readme.contains(
+    "$ tmp/vacancy-chains {command} examples/{file} --on 2027-01-06\n{indented}\n\n"
+  )
+}
+
 test "plan says when a home is left empty, or none is vacant" with scenarios {
   expect output_of("plan", Records.from_json(example.replace("1150", "1250"))) == """
     Offers on 2027-01-06
