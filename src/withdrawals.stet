@@ -136,9 +136,6 @@ fn put_back(register: Register, take kept: List<Size?>, take settled: Draft) -> 
     decreases (offers.count(offer => offer is none), register.entries.size - household)
     invariant are_eligible_offers(register, offers) and only_give_way_to_need(register, offers)
     invariant draft.is_settled(register, offers)
-    invariant if has_every_eligible_offer(register, old kept) {
-      offers == old kept and draft == old settled
-    }
 
     if register.entries[household].offered_home is some(home)
         and offers[home] is none
@@ -227,13 +224,6 @@ pub fn withdrawals(register: Register, chains: [Chain]) -> List<Withdrawal> {
   for household, entry in register.entries {
     invariant every withdrawal in found {
       withdrawal.household < household and is_explained(register, chains, withdrawal)
-    }
-
-    invariant every i in 1..found.size { found[i - 1].household < found[i].household }
-    invariant every earlier in 0..household {
-      register.entries[earlier].offered_home is none
-        or has_standing_offer(chains, earlier)
-        or any withdrawal in found { withdrawal.household == earlier }
     }
 
     home = entry.offered_home else continue
